@@ -1,0 +1,90 @@
+// Steps temperatures through a network of heat stores.
+//
+// Each step is a backward Euler step. Unlike the forward kind, it can't overshoot or ring however
+// small a store is, so an oscillation in a report never comes from the solver.
+
+pub const step_ms = 10
+pub const steps_per_second = 1000 / step_ms
+const step_seconds = F64(step_ms) / 1000.0
+
+pub type Capacity = F64 where 0.001 <= it <= 100_000.0, "must be 0.001 to 100000"  // J/°C
+pub type Conductance = F64 where 0.0 <= it <= 1000.0, "must be 0 to 1000"          // W/°C
+
+pub data Store { capacity: Capacity, to_air: Conductance }
+pub data Link { from: Size, to: Size, conductance: Conductance }
+
+pub type Network {
+  air_celsius: F64,
+  stores: List<Store>,
+  // Row i says how much each store's load adds to store i's next rise.
+  response: List<List<F64>>,
+  // How far each store is above the air, in °C.
+  rises: List<F64>,
+  // Working space for `step`, which is kept so that a step allocates nothing.
+  loads: List<F64>,
+}
+
+// Every store starts at the temperature of the air.
+pub fn Network.new(stores: [Store], links: [Link], air_celsius: F64) -> Network {
+  require links.all(link => link.from < stores.size and link.to < stores.size)
+
+  var balance = diagonal(stores.map(store => store.capacity / step_seconds + store.to_air))
+  for link in links {
+    balance[link.from][link.from] += link.conductance
+    balance[link.to][link.to] += link.conductance
+    balance[link.from][link.to] -= link.conductance
+    balance[link.to][link.from] -= link.conductance
+  }
+
+  Network {
+    air_celsius,
+    stores: copy stores,
+    response: inverse(balance),
+    rises: List.filled(stores.size, 0.0),
+    loads: List.filled(stores.size, 0.0),
+  }
+}
+
+pub fn Network.celsius(self, store: Int) -> F64 { @air_celsius + @rises[store] }
+
+// Moves on by one step, during which each store is heated by its entry in `watts`.
+pub fn Network.step(edit self, watts: [F64]) {
+  require watts.size == @stores.size
+
+  for i, store in @stores {
+    @loads[i] = store.capacity / step_seconds * @rises[i] + watts[i]
+  }
+
+  for i, row in @response {
+    var rise = 0.0
+    for j, weight in row { rise += weight * @loads[j] }
+    @rises[i] = rise
+  }
+}
+
+fn diagonal(entries: [F64]) -> List<List<F64>> {
+  List.filled_by(entries.size, i => {
+    List.filled_by(entries.size, j => if i == j { entries[i] } else { 0.0 })
+  })
+}
+
+// Gauss-Jordan elimination. A heat balance is diagonally dominant, so no rows need to be swapped.
+fn inverse(take matrix: List<List<F64>>) -> List<List<F64>> {
+  size = matrix.size
+  var inverted = diagonal(List.filled(size, 1.0))
+  for pivot in 0..size {
+    scale = matrix[pivot][pivot]
+    for edit entry in matrix[pivot] { entry /= scale }
+    for edit entry in inverted[pivot] { entry /= scale }
+    for row in 0..size {
+      if row == pivot { continue }
+      factor = matrix[row][pivot]
+      for column in 0..size {
+        matrix[row][column] -= factor * matrix[pivot][column]
+        inverted[row][column] -= factor * inverted[pivot][column]
+      }
+    }
+  }
+
+  inverted
+}

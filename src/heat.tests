@@ -1,0 +1,50 @@
+fn Network.heat_for(edit self, seconds: Int, watts: [F64]) {
+  for _ in 0..seconds * steps_per_second { @step(watts) }
+}
+
+test "one store follows the textbook curve" {
+  var network = Network([Store { capacity: 10.0, to_air: 0.5 }], [], 25.0)
+  network.heat_for(20, [2.0])  // This is one time constant, on the way to a rise of 4 °C.
+  expect network.celsius(0).is_near(25.0 + 4.0 * (1.0 - F64.exp(-1.0)), 0.001)
+}
+
+test "a chain settles where its resistances say" {
+  stores = [Store { capacity: 1.0, to_air: 0.0 }, Store { capacity: 2.0, to_air: 0.5 }]
+  var network = Network(stores, [Link { from: 0, to: 1, conductance: 0.25 }], 20.0)
+  network.heat_for(400, [3.0, 1.0])
+  expect network.celsius(1).is_near(20.0 + 4.0 / 0.5, 1e-6)
+  expect network.celsius(0).is_near(28.0 + 3.0 / 0.25, 1e-6)
+}
+
+test "a tiny store with a strong link warms without ringing" {
+  stores = [Store { capacity: 0.001, to_air: 0.0 }, Store { capacity: 50.0, to_air: 0.2 }]
+  var network = Network(stores, [Link { from: 0, to: 1, conductance: 1000.0 }], 25.0)
+  for _ in 0..1000 {
+    before = network.celsius(0)
+    network.step([5.0, 0.0])
+    expect before < network.celsius(0) < 26.1
+  }
+}
+
+type Place = Int where 0 <= it <= 3
+
+test "heat is neither made nor lost, and no store gets colder than the air" (
+  stores: [Store; 4],
+  joins: List<(Place, Place, Conductance)>,
+  heating: List<[u8; 4]>,
+) {
+  links = joins.map(((from, to, conductance)) => Link { from, to, conductance })
+  var network = Network(stores, links, 0.0), given = 0.0, lost = 0.0
+  for watts in heating {
+    network.step(watts.map(each_watts => F64(each_watts)))
+    for i, store in stores {
+      expect network.celsius(i) >= 0.0
+      given += F64(watts[i]) * 0.01
+      lost += store.to_air * network.celsius(i) * 0.01
+    }
+  }
+
+  var held = 0.0
+  for i, store in stores { held += store.capacity * network.celsius(i) }
+  expect (held + lost).is_near(given, given * 1e-8)
+}
