@@ -1,0 +1,81 @@
+// Describes what the phone is asked to do, and plays it back frame by frame.
+import json { Json }
+import random
+import ./frames { Frame }
+import ./work { micros_per_second }
+
+pub type Megacycles = Decimal(6) where 0 <= it <= 100_000  // Its units are cycles.
+pub type Percent = Int where 0 <= it <= 100
+pub type Seconds = Int where 1 <= it <= 1_000_000
+pub type FrameRate = Int where 0 <= it <= 1000
+pub type Count = Int where it >= 1
+
+// The work in one frame, or in each of `count` frames in a row.
+pub data FrameWork { computing: Megacycles, graphics: Megacycles, count: Count = 1 }
+
+// A stretch of play, whose `frames` repeat until its time is up. With no frames, the phone rests.
+pub data Phase {
+  seconds: Seconds,
+  fps: FrameRate = 0,
+  frames: List<FrameWork> = [],
+  jitter_percent: Percent = 0,
+} where (fps == 0) == frames.is_empty(), "needs both fps and frames, or neither"
+
+pub Phase is Json
+
+pub data Arrival { at: Size, frame: Frame }
+
+// Gives the frames that arrive in each second. It knows nothing of the phone, so every governor
+// gets the same ones.
+pub type Playback {
+  phases: List<Phase>,
+  rng: random.Rng,
+  second: Size = 0,
+  place: Place = Place {},
+}
+
+data Place { phase: Size = 0, seconds_done: Size = 0, entry: Size = 0, repeats_done: Size = 0 }
+
+pub fn Playback.new(phases: [Phase], seed: u64) -> Playback {
+  Playback { phases: copy phases, rng: random.new(seed) }
+}
+
+pub Playback is Iterator {
+  fn next(edit self) -> List<Arrival>? {
+    phase = try @phases.get(@place.phase)
+    start = @second * micros_per_second
+    var arrivals = List<Arrival>()
+    for i in 0..phase.fps {
+      entry = @place.next_entry(phase.frames)
+      frame = Frame {
+        computing: jittered(entry.computing, phase.jitter_percent, edit @rng),
+        graphics: jittered(entry.graphics, phase.jitter_percent, edit @rng),
+        deadline: start + (i + 1) * micros_per_second / phase.fps,
+      }
+
+      arrivals.push(Arrival { at: start + i * micros_per_second / phase.fps, frame })
+    }
+
+    @second += 1
+    @place.seconds_done += 1
+    if @place.seconds_done == phase.seconds { @place = Place { phase: @place.phase + 1 } }
+    arrivals
+  }
+}
+
+fn Place.next_entry(edit self, entries: [FrameWork]) -> FrameWork {
+  entry = entries[@entry]
+  @repeats_done += 1
+  if @repeats_done == entry.count {
+    @repeats_done = 0
+    @entry = (@entry + 1) % entries.size
+  }
+
+  entry
+}
+
+// Returns a number of cycles that's spread evenly within `percent` of `usual`.
+fn jittered(usual: Megacycles, percent: Percent, edit rng: random.Rng) -> Size {
+  reach = usual.units * percent / 100
+  usual.units - reach + rng.below(2 * reach + 1)
+}
