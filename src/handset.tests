@@ -1,0 +1,27 @@
+import ./fixtures { tiny_handset, tiny_json }
+
+test "leakage doubles with heat, and goes on while the part is idle" {
+  levels: Levels = [Level { speed: 1, watts: 2, leak_watts: 0.25 }]
+  part = Part { store: "chip", levels, leak_doubles_every_c: 20.0 }
+  expect part.watts(0, 0.5, 25.0) == 1.25
+  expect part.watts(0, 0.0, 65.0) == 1.0
+  expect part.watts(0, 0.0, 5.0) == 0.125
+}
+
+test "a store that isn't listed is reported" {
+  var handset = tiny_handset()
+  handset.check_names()
+  handset.graphics.store = "gpu"
+  expect handset.check_names() fails UnknownStore { user: "graphics.store", name: "gpu" }
+}
+
+test "a handset that makes no sense is refused" {
+  (sound, unsound) = each(
+    (`"speed": 200`, `"speed": 100`),
+    (`"watts": 3`, `"watts": 0.4`),
+    (`"is_case": true`, `"is_case": false`),
+    (`"joules_per_c": 0.5`, `"joules_per_c": 0`),
+    (`"chip": {`, `"back": {"joules_per_c": 1}, "chip": {`),
+  )
+  expect json.decode_strict<Handset>(tiny_json.replace(sound, unsound)) fails json.Error { .. }
+}
