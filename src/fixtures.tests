@@ -11,6 +11,7 @@ pub const tiny_json = `
     },
     "links": [{"from": "chip", "to": "back", "watts_per_c": 0.5}],
     "cover": {"back": {"joules_per_c": 1, "contact_watts_per_c": 1, "air_watts_per_c": 0.25}},
+    "sensors": {"skin": {"store": "back", "delay_ms": 0}},
     "computing": {"store": "chip", "levels": [{"speed": 100, "watts": 0.5}, {"speed": 200, "watts": 2}]},
     "graphics": {"store": "chip", "levels": [{"speed": 50, "watts": 0.5}, {"speed": 100, "watts": 3}]},
     "charging": {"store": "back", "levels": [{"speed": 0, "watts": 0}, {"speed": 3600, "watts": 1}]}

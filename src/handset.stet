@@ -1,6 +1,7 @@
 // The description of a handset, as its engineers write it.
 import json { Json }
 import ./heat { Capacity, Conductance }
+import ./sensor { Sensor }
 import ./work { Speed }
 
 pub type Celsius = F64 where -50.0 <= it <= 200.0, "must be -50 to 200"
@@ -58,6 +59,7 @@ pub data Handset {
   stores: Map<Text, Store>,
   links: List<Link>,
   cover: Map<Text, Panel>,  // Each key is the store that the panel lies on.
+  sensors: Map<Text, Sensor>,
   computing: Part,
   graphics: Part,
   charging: Part,
@@ -85,6 +87,7 @@ pub fn Handset.check_names(self) {
   }
 
   for name, _ in @cover { @check_store("cover", name) }
+  for name, probe in @sensors { @check_store("sensors.{name}.store", probe.store) }
   for role in Role.all { @check_store("{role.name}.store", @part(role).store) }
 }
 
