@@ -41,6 +41,8 @@ fn is_rising(levels: [Level]) -> Bool {
 
 pub data Part { store: Text, levels: Levels, leak_doubles_every_c: Doubling = 25.0 }
 
+pub fn Part.top(self) -> Level { @levels[@levels.size - 1] }
+
 // The heat that the part gives off at one of its levels, if it's busy for this share of the time.
 pub fn Part.watts(self, level: Size, busy_share: F64, celsius: F64) -> F64 {
   listed = @levels[level]

@@ -1,0 +1,75 @@
+// A governor sets an allowance from its sensors, and divides it among the parts. It's never shown a
+// true temperature, or a frame that is still to come.
+import json { Json }
+import ./demand { Need }
+import ./handset { Handset, Level, Role, Watts, float_watts }
+import ./sensor { Milliseconds }
+import ./sharing { Bid, Sharing }
+import ./workload { Percent }
+import ./zone { Control, Zone }
+
+pub type Period = Milliseconds where it > 0, "must be at least 10"
+
+pub data Governor {
+  period_ms: Period = 100,
+  max_watts: Watts? = none,
+  // The spare speed that the processors ask for. Without it, they always ask for the top level.
+  headroom_percent: Percent? = none,
+  zones: List<Zone> = [],
+  sharing: Sharing = :frames_first,
+}
+
+pub Governor is Json
+
+// What a governor knows when it decides. There's a reading for each of its zones.
+pub data Observation { readings: List<F64>, need: Need, wants_charge: Bool }
+
+// `levels` has a position in each part's list of levels.
+pub data Decision { milliwatts: Size, levels: List<Size> }
+
+// A governor at work on one handset.
+pub type Regulator { governor: Governor, ceiling_watts: F64, controls: List<Control> }
+
+pub fn Regulator.new(take governor: Governor, handset: Handset) -> Regulator {
+  var ceiling_watts = Role.all.sum(role => float_watts(handset.part(role).top().watts))
+  if governor.max_watts is some(cap) { ceiling_watts = min(ceiling_watts, float_watts(cap)) }
+  controls = governor.zones.map(each => Control(each, ceiling_watts))
+  Regulator { governor, ceiling_watts, controls }
+}
+
+// The strictest zone sets the allowance.
+pub fn Regulator.decide(edit self, handset: Handset, seen: Observation) -> Decision {
+  // Each part gets one of its own levels, and together they keep the allowance if they can.
+  claim result.levels.size == 3
+  claim every role: Role { result.levels[Int(role)] < handset.part(role).levels.size }
+  claim result.levels == [0, 0, 0]
+    or handset.computing.levels[result.levels[0]].watts.units
+        + handset.graphics.levels[result.levels[1]].watts.units
+        + handset.charging.levels[result.levels[2]].watts.units
+      <= result.milliwatts
+
+  var watts = @ceiling_watts
+  for i, reading in seen.readings {
+    watts = min(watts, @controls[i].update(reading, F64(@governor.period_ms) / 1000.0))
+  }
+
+  milliwatts: Size = (watts * 1000.0).round().to_int() else panic("an allowance is finite")
+  bids = Role.all.map(role => {
+    levels = handset.part(role).levels[..]
+    Bid { role, levels, wanted: @governor.wanted_level(role, levels, seen) }
+  })
+
+  Decision { milliwatts, levels: sharing.divide(milliwatts, bids, @governor.sharing) }
+}
+
+fn Governor.wanted_level(self, role: Role, levels: [Level], seen: Observation) -> Size {
+  top = levels.size - 1
+  need = match role {
+    :computing => seen.need.computing
+    :graphics => seen.need.graphics
+    :charging => return if seen.wants_charge { top } else { 0 }
+  }
+
+  headroom = @headroom_percent else return top
+  levels.find_where(level => level.speed * 100 >= need * (100 + headroom)) else top
+}
