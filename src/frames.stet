@@ -18,6 +18,14 @@ pub fn Tally.plus(self, other: Tally) -> Tally {
   }
 }
 
+pub fn Tally.since(self, earlier: Tally) -> Tally {
+  Tally {
+    on_time: @on_time - earlier.on_time,
+    late: @late - earlier.late,
+    dropped: @dropped - earlier.dropped,
+  }
+}
+
 // How long each processor was working.
 pub data Busy { computing: Size = 0, graphics: Size = 0 }
 

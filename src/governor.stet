@@ -5,6 +5,7 @@ import ./demand { Need }
 import ./handset { Handset, Level, Role, Watts, float_watts }
 import ./sensor { Milliseconds }
 import ./sharing { Bid, Sharing }
+import ./work { Speed }
 import ./workload { Percent }
 import ./zone { Control, Zone }
 
@@ -26,6 +27,12 @@ pub data Observation { readings: List<F64>, need: Need, wants_charge: Bool }
 
 // `levels` has a position in each part's list of levels.
 pub data Decision { milliwatts: Size, levels: List<Size> }
+
+pub fn Decision.speed(self, handset: Handset, role: Role) -> Speed {
+  claim handset.part(role).levels.any(level => level.speed == result)
+
+  handset.part(role).levels[@levels[Int(role)]].speed
+}
 
 // A governor at work on one handset.
 pub type Regulator { governor: Governor, ceiling_watts: F64, controls: List<Control> }

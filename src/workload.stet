@@ -40,6 +40,8 @@ pub fn Playback.new(phases: [Phase], seed: u64) -> Playback {
   Playback { phases: copy phases, rng: random.new(seed) }
 }
 
+pub fn Playback.is_over(self) -> Bool { @place.phase == @phases.size }
+
 pub Playback is Iterator {
   fn next(edit self) -> List<Arrival>? {
     phase = try @phases.get(@place.phase)

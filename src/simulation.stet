@@ -1,0 +1,185 @@
+// Runs one governor through one scenario, a step of heat at a time.
+import json { Json }
+import ./body { Body, Enclosure }
+import ./demand { Demand }
+import ./frames { Busy, Renderer, Tally }
+import ./governor { Decision, Governor, Observation, Regulator }
+import ./handset { Celsius, Handset, Role }
+import ./heat { step_ms, steps_per_second }
+import ./sensor { Probe }
+import ./work { Speed, micros_per_second }
+import ./workload { Arrival, Phase, Playback }
+
+const step_micros = step_ms * 1000
+const charge_per_milliwatt_hour = 3600 * micros_per_second  // Charge is counted in mW times µs.
+
+pub type WattHours = Decimal(3) where 0 <= it <= 1000
+pub type Phases = List<Phase> where it.size > 0, "needs at least one phase"
+
+pub data Scenario {
+  air_c: Celsius,
+  phases: Phases,
+  charge_watt_hours: WattHours = 0,  // The phone charges until the battery has taken this much.
+  seed: u64 = 1,
+}
+
+pub Scenario is Json
+
+// Watts are averages over the second. Temperatures and speeds are those at its end.
+pub data Second {
+  case_c: F64,
+  hottest_c: F64,
+  allowance_watts: F64,
+  heat_watts: F64,
+  speeds: List<Speed>?,  // This is none once the phone has shut down.
+  frames: Tally,
+}
+
+pub data Outcome {
+  frames: Tally,
+  peak_case_c: F64,
+  has_shut_down: Bool,
+  charged_milliwatt_hours: Int,
+}
+
+pub data Run { outcome: Outcome, seconds: List<Second> }
+
+pub fn run(handset: Handset, governor: Governor, scenario: Scenario, enclosure: Enclosure) -> Run {
+  var phone = Phone(handset, governor, scenario, enclosure), seconds = List<Second>()
+  var playback = Playback(scenario.phases, scenario.seed)
+  while playback.next() is some(arrivals) {
+    seconds.push(phone.play_second(arrivals, is_last: playback.is_over()))
+  }
+
+  charged = scenario.charge_watt_hours.units * charge_per_milliwatt_hour - phone.battery_room
+  outcome = Outcome {
+    frames: phone.renderer.tally,
+    peak_case_c: phone.peak_case_c,
+    has_shut_down: phone.decision is none,
+    charged_milliwatt_hours: charged / charge_per_milliwatt_hour,
+  }
+
+  Run { outcome, seconds }
+}
+
+data ZoneSensor { store: Size, probe: Probe }
+
+type Phone {
+  handset: read Handset,
+  body: Body,
+  regulator: Regulator,
+  period_micros: Size,
+  sensors: List<ZoneSensor>,
+  decision: Decision?,  // This is none once the phone has shut down.
+  renderer: Renderer,
+  demand: Demand,
+  battery_room: Size,
+  peak_case_c: F64,
+  now: Size = 0,         // in microseconds
+  busy: Busy = Busy {},  // so far in this step
+  sums: Sums = Sums {},  // so far in this second
+}
+
+data Sums { allowance_watts: F64 = 0.0, heat_watts: F64 = 0.0 }
+
+fn Phone.new(
+  handset: Handset,
+  governor: Governor,
+  scenario: Scenario,
+  enclosure: Enclosure,
+) -> Phone {
+  sensors = governor.zones.map(zone => {
+    listed = handset.sensors.get(zone.sensor()) else panic("a study's sensor names are checked")
+    ZoneSensor { store: handset.store_index(listed.store), probe: Probe(listed, scenario.air_c) }
+  })
+
+  Phone {
+    handset,
+    body: Body(handset, enclosure, scenario.air_c),
+    regulator: Regulator(governor, handset),
+    period_micros: governor.period_ms * 1000,
+    sensors,
+    decision: Decision { milliwatts: 0, levels: [0, 0, 0] },  // The first step replaces this.
+    renderer: Renderer(),
+    demand: Demand(),
+    battery_room: scenario.charge_watt_hours.units * charge_per_milliwatt_hour,
+    peak_case_c: scenario.air_c,
+  }
+}
+
+fn Phone.play_second(edit self, arrivals: [Arrival], is_last: Bool) -> Second {
+  end = @now + micros_per_second
+  counted_before = @renderer.tally
+  for arrival in arrivals {
+    @advance_to(arrival.at)
+    @demand.observe(arrival)
+    @renderer.offer(arrival.frame)
+  }
+
+  @advance_to(end)
+  @demand.end_second()
+  if is_last or @decision is none { @renderer.abandon() }
+
+  sums = replace(edit @sums, Sums {})
+  Second {
+    case_c: @body.case_celsius(),
+    hottest_c: @body.hottest_celsius(),
+    allowance_watts: sums.allowance_watts / F64(steps_per_second),
+    heat_watts: sums.heat_watts / F64(steps_per_second),
+    speeds: @decision.map(decision => Role.all.map(role => decision.speed(@handset, role))),
+    frames: @renderer.tally.since(counted_before),
+  }
+}
+
+// Frames arrive between the steps' boundaries, so this may stop partway through a step.
+fn Phone.advance_to(edit self, time: Size) {
+  while @now < time {
+    if @now % step_micros == 0 { @start_step() }
+    step_end = (@now / step_micros + 1) * step_micros
+    @draw_until(min(time, step_end))
+    if @now == step_end { @finish_step() }
+  }
+}
+
+fn Phone.start_step(edit self) {
+  for edit sensor in @sensors { sensor.probe.record(@body.celsius(sensor.store)) }
+  if @decision is none or @now % @period_micros != 0 { return }
+
+  seen = Observation {
+    readings: @sensors.map(sensor => sensor.probe.reading()),
+    need: @demand.heaviest(),
+    wants_charge: @battery_room > 0,
+  }
+
+  @decision = @regulator.decide(@handset, seen)
+}
+
+fn Phone.draw_until(edit self, end: Size) {
+  if @decision is some(decision) {
+    computing = decision.speed(@handset, :computing)
+    busy = @renderer.draw(@now, end, computing, decision.speed(@handset, :graphics))
+    @busy.computing += busy.computing
+    @busy.graphics += busy.graphics
+  }
+
+  @now = end
+}
+
+fn Phone.finish_step(edit self) {
+  if @decision is some(decision) {
+    charging = work.spend(edit @battery_room, decision.speed(@handset, :charging), step_micros)
+    busy = replace(edit @busy, Busy {})
+    shares = [share_of_step(busy.computing), share_of_step(busy.graphics), share_of_step(charging)]
+    @sums.heat_watts += @body.step(decision.levels, shares)
+    @sums.allowance_watts += F64(decision.milliwatts) / 1000.0
+  } else {
+    @body.step_unpowered()
+  }
+
+  @peak_case_c = max(@peak_case_c, @body.case_celsius())
+
+  // This also ends a runaway of heat and leakage long before the numbers could overflow.
+  if @body.hottest_celsius() >= @handset.shutdown_c { @decision = none }
+}
+
+fn share_of_step(micros: Size) -> F64 { F64(micros) / F64(step_micros) }

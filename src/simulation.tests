@@ -1,0 +1,65 @@
+import ./fixtures { tiny_handset }
+import ./workload { FrameWork }
+import ./zone { Trip }
+
+// Ten frames a second. At their top levels, computing is busy half the time and graphics a quarter.
+fn game(seconds: Int) -> Scenario {
+  frames: List<FrameWork> = [FrameWork { computing: 10, graphics: 2.5 }]
+  Scenario { air_c: 20.0, phases: [Phase { seconds, fps: 10, frames }] }
+}
+
+test "a part gives off its watts only while it's busy" {
+  played = run(tiny_handset(), Governor {}, game(200), :open_air)
+  last = played.seconds[199]
+  expect played.outcome.frames == Tally { on_time: 2000 }
+  expect last.heat_watts.is_near(0.5 + 2.0 / 2.0 + 3.0 / 4.0, 1e-9)
+  expect last.case_c.is_near(20.0 + 2.25 * 4.0, 0.01)
+}
+
+test "a governor with no headroom finishes the same frames on less heat" {
+  played = run(tiny_handset(), Governor { headroom_percent: 0 }, game(2), :open_air)
+  expect played.outcome.frames == Tally { on_time: 20 }
+  expect played.seconds[1].speeds == [100, 50, 0]
+  expect played.seconds[1].heat_watts.is_near(0.5 + 0.5 + 0.5 / 2.0, 1e-9)
+}
+
+test "charging and its heat stop when the battery is full" {
+  scenario = Scenario { air_c: 20.0, phases: [Phase { seconds: 10 }], charge_watt_hours: 0.004 }
+  played = run(tiny_handset(), Governor {}, scenario, :open_air)
+  expect played.outcome.charged_milliwatt_hours == 4  // That's four seconds at 3.6 W.
+  expect played.seconds[3].heat_watts == 1.5 and played.seconds[4].heat_watts == 0.5
+}
+
+test "a sensor's delay puts throttling off by just that long, and the case gets hotter" {
+  trip = Trip { sensor: "skin", trip_c: 24.0, release_c: 21.0, throttled_watts: 0 }
+  governor = Governor { zones: [:trip(trip)] }
+  var handset = tiny_handset()
+  prompt = run(handset, governor, game(30), :open_air)
+  handset.sensors["skin"].delay_ms = 5000
+  delayed = run(handset, governor, game(30), :open_air)
+
+  at = prompt.seconds.find_where(second => second.allowance_watts < 6.0) else panic("it trips")
+  expect delayed.seconds[at + 4].allowance_watts == 6.0
+  expect delayed.seconds[at + 5].allowance_watts == prompt.seconds[at].allowance_watts
+  expect delayed.outcome.peak_case_c > prompt.outcome.peak_case_c + 1.0
+}
+
+test "a peak between two whole seconds is caught" {
+  var handset = tiny_handset()
+  handset.stores["chip"].joules_per_c = 0.001
+  handset.stores["chip"].is_case = true
+  played = run(handset, Governor {}, game(3), :open_air)
+  expect played.seconds.all(second => second.case_c < 23.0)
+  expect played.outcome.peak_case_c > 30.0
+}
+
+test "a runaway of leakage shuts the phone down, and its other frames are dropped" {
+  var handset = tiny_handset()
+  handset.computing.levels[1].leak_watts = 1
+  handset.computing.leak_doubles_every_c = 5.0
+  played = run(handset, Governor {}, game(60), :cover)
+  expect played.outcome.has_shut_down and played.outcome.peak_case_c.is_finite()
+  expect played.outcome.frames.total() == 600
+  last = played.seconds[59]
+  expect last.speeds is none and last.heat_watts == 0.0 and last.frames == Tally { dropped: 10 }
+}
