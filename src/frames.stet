@@ -43,6 +43,10 @@ fn held(slot: Frame?) -> Int {
   if slot is none { 0 } else { 1 }
 }
 
+pub spec fn Renderer.has_counted_all(self) -> Bool {
+  @tally.on_time + @tally.late + @tally.dropped == @offered
+}
+
 pub fn Renderer.new() -> Renderer { Renderer {} }
 
 // A frame that's still waiting when a newer one comes is dropped.
@@ -82,7 +86,7 @@ pub fn Renderer.draw(edit self, start: Size, end: Size, computing: Speed, graphi
 // Drops the frames that haven't been shown, as when the run ends or the phone shuts down.
 pub fn Renderer.abandon(edit self) {
   claim @offered == old @offered
-  claim @tally.on_time + @tally.late + @tally.dropped == @offered
+  claim @has_counted_all()
   claim @tally.on_time == old @tally.on_time and @tally.late == old @tally.late
 
   @tally.dropped += held(@drawing.take()) + held(@waiting.take())

@@ -45,9 +45,17 @@ pub data Outcome {
 pub data Run { outcome: Outcome, seconds: List<Second> }
 
 pub fn run(handset: Handset, governor: Governor, scenario: Scenario, enclosure: Enclosure) -> Run {
+  // Every frame of the scenario is counted exactly once.
+  claim result.outcome.frames.on_time + result.outcome.frames.late + result.outcome.frames.dropped
+    == workload.frame_count(scenario.phases)
+
   var phone = Phone(handset, governor, scenario, enclosure), seconds = List<Second>()
   var playback = Playback(scenario.phases, scenario.seed)
   while playback.next() is some(arrivals) {
+    invariant phone.renderer.offered + playback.frames_left()
+      == workload.frame_count(scenario.phases)
+    invariant if playback.is_over() { phone.renderer.has_counted_all() }
+
     seconds.push(phone.play_second(arrivals, is_last: playback.is_over()))
   }
 
@@ -108,6 +116,9 @@ fn Phone.new(
 }
 
 fn Phone.play_second(edit self, arrivals: [Arrival], is_last: Bool) -> Second {
+  claim @renderer.offered == old @renderer.offered + arrivals.size
+  claim if is_last { @renderer.has_counted_all() }
+
   end = @now + micros_per_second
   counted_before = @renderer.tally
   for arrival in arrivals {
@@ -133,6 +144,8 @@ fn Phone.play_second(edit self, arrivals: [Arrival], is_last: Bool) -> Second {
 
 // Frames arrive between the steps' boundaries, so this may stop partway through a step.
 fn Phone.advance_to(edit self, time: Size) {
+  claim @renderer.offered == old @renderer.offered
+
   while @now < time {
     if @now % step_micros == 0 { @start_step() }
     step_end = (@now / step_micros + 1) * step_micros

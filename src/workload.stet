@@ -33,10 +33,21 @@ pub type Playback {
   second: Size = 0,
   place: Place = Place {},
 }
+  claim @place.phase <= @phases.size
+  claim if @place.phase < @phases.size { @place.seconds_done < @phases[@place.phase].seconds }
 
 data Place { phase: Size = 0, seconds_done: Size = 0, entry: Size = 0, repeats_done: Size = 0 }
 
+pub spec fn frame_count(phases: [Phase]) -> Int { phases.sum(phase => phase.seconds * phase.fps) }
+
+pub spec fn Playback.frames_left(self) -> Int {
+  phase = @phases.get(@place.phase) else return 0
+  (phase.seconds - @place.seconds_done) * phase.fps + frame_count(@phases[@place.phase + 1..])
+}
+
 pub fn Playback.new(phases: [Phase], seed: u64) -> Playback {
+  claim result.frames_left() == frame_count(phases)
+
   Playback { phases: copy phases, rng: random.new(seed) }
 }
 
@@ -44,6 +55,9 @@ pub fn Playback.is_over(self) -> Bool { @place.phase == @phases.size }
 
 pub Playback is Iterator {
   fn next(edit self) -> List<Arrival>? {
+    claim (result is none) == (old self).is_over()
+    claim if result is some(given) { @frames_left() == (old self).frames_left() - given.size }
+
     phase = try @phases.get(@place.phase)
     start = @second * micros_per_second
     var arrivals = List<Arrival>()
