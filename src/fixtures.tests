@@ -19,3 +19,18 @@ pub const tiny_json = `
   `
 
 pub fn tiny_handset() -> Handset { json.decode_strict<Handset>(tiny_json) }
+
+// The governor "hot" draws every frame and passes 40 °C in the cover. "cool" is safe but too slow.
+pub fn tiny_study_json() -> Text {
+  `{"handset": ` + tiny_json + `
+    ,
+    "governors": {
+      "hot": {},
+      "cool": {"zones": [{"type": "pi", "sensor": "skin", "target_c": 0, "base_watts": 0, "watts_per_c": 1}]}
+    },
+    "scenarios": {
+      "game": {"air_c": 30, "phases": [{"seconds": 60, "fps": 10, "frames": [{"computing": 10, "graphics": 2.5, "count": 9}, {"computing": 12, "graphics": 2.5}]}]},
+      "rest": {"air_c": 20, "charge_watt_hours": 0.03, "phases": [{"seconds": 40}]}
+    }}
+    `
+}

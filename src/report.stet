@@ -1,0 +1,96 @@
+// Writes a verdict for people to read.
+import unicode { Align }
+import ./frames { Tally }
+import ./handset { Celsius }
+import ./verdict { Entry, Trial, Verdict }
+
+pub fn format(verdict: Verdict, limit_c: Celsius) -> Text {
+  var text = ""
+
+  // Every entry has the same trials, in the same order.
+  for i, trial in verdict.entries[0].trials {
+    text.add("{heading(trial)}\n{trial_table(verdict.entries, i, limit_c)}\n")
+  }
+
+  text.add("Overall, with a case limit of {limit_c} °C\n{overall_table(verdict, limit_c)}\n")
+  text.add(match verdict.recommended {
+    some(i) => "Recommended: {verdict.entries[i].governor}\n"
+    none => "No governor can be recommended.\n"
+  })
+
+  text
+}
+
+fn heading(trial: Trial) -> Text { "{trial.scenario}, {trial.enclosure.label}" }
+
+fn trial_table(entries: [Entry], index: Size, limit_c: Celsius) -> Text {
+  var rows: List<List<Text>> = [
+    ["governor", "on time", "late", "dropped", "charged Wh", "peak case °C"],
+  ]
+  for entry in entries {
+    trial = entry.trials[index]
+    outcome = trial.outcome
+    rows.push([
+      entry.governor,
+      outcome.frames.on_time.with_commas(),
+      outcome.frames.late.with_commas(),
+      outcome.frames.dropped.with_commas(),
+      watt_hours(outcome.charged_milliwatt_hours),
+      rounded_up(outcome.peak_case_c),
+      faults(trial, limit_c),
+    ])
+  }
+
+  table_of(rows)
+}
+
+fn overall_table(verdict: Verdict, limit_c: Celsius) -> Text {
+  var rows: List<List<Text>> = [["governor", "missed frames", "share", "charged Wh"]]
+  for entry in verdict.entries {
+    frames = entry.frames()
+    rows.push([
+      entry.governor,
+      frames.missed().with_commas(),
+      missed_share(frames),
+      watt_hours(entry.charged_milliwatt_hours()),
+      standing(entry, limit_c),
+    ])
+  }
+
+  table_of(rows)
+}
+
+// The columns are a name, the numbers, and a remark that has no heading.
+fn table_of(rows: [List<Text>]) -> Text {
+  var alignments = List.filled(rows[0].size, Align.right)
+  alignments[0] = :left
+  unicode.format_table(rows, alignments).lines().map(line => "  {line.trim_end()}\n").join("")
+}
+
+fn faults(trial: Trial, limit_c: Celsius) -> Text {
+  var found = List<Text>()
+  if not trial.keeps_limit(limit_c) { found.push("too hot") }
+  if trial.outcome.has_shut_down { found.push("shut down") }
+  found.join(" and ")
+}
+
+fn standing(entry: Entry, limit_c: Celsius) -> Text {
+  failed = entry.trials.filter(trial => not trial.is_safe(limit_c))
+  worst = failed.max_by(trial => trial.outcome.peak_case_c) else return "safe"
+  "fails {failed.size} of {entry.trials.size} runs; {faults(worst, limit_c)} in {heading(worst)}"
+}
+
+fn missed_share(frames: Tally) -> Text {
+  if frames.total() == 0 { return "-" }
+  "{(100.0 * F64(frames.missed()) / F64(frames.total())).to_fixed(1)}%"
+}
+
+fn watt_hours(milliwatt_hours: Int) -> Text { (F64(milliwatt_hours) / 1000.0).to_fixed(2) }
+
+// A peak that's just over the limit mustn't be shown as equal to it.
+fn rounded_up(celsius: F64) -> Text {
+  nearest = celsius.round_to(1)
+  (if nearest < celsius { nearest + 0.1 } else { nearest }).to_fixed(1)
+}
+
+expect [44.0, 44.001, 25.1, 43.96].map(rounded_up) == ["44.0", "44.1", "25.1", "44.0"]

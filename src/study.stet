@@ -1,0 +1,47 @@
+// A study is the command's input: a handset, the governors that compete, and the scenarios.
+import json { Json }
+import ./governor { Governor }
+import ./handset { Handset }
+import ./simulation { Scenario }
+
+pub data Study { handset: Handset, governors: Map<Text, Governor>, scenarios: Map<Text, Scenario> }
+  where not governors.is_empty(), "needs at least one governor",
+    not scenarios.is_empty(), "needs at least one scenario"
+
+Study is Json
+
+pub data Invalid { message: Text }
+
+// Unknown fields are refused, since a misspelled one would silently change the results.
+pub fn parse(text: Str) -> Study {
+  study = json.decode_strict<Study>(text) catch e {
+    fail Invalid { message: if e.path.is_empty() { "{e.reason}" } else { "{e.path}: {e.reason}" } }
+  }
+
+  study.handset.check_names() catch e {
+    fail Invalid { message: "handset.{e.user}: there's no store named {json.quote(e.name)}" }
+  }
+
+  for name, entrant in study.governors {
+    for zone in entrant.zones {
+      if study.handset.sensors.has(zone.sensor()) { continue }
+      fail Invalid {
+        message: "governors.{name}: there's no sensor named {json.quote(zone.sensor())}",
+      }
+    }
+  }
+
+  study
+}
+
+pub fn Study.governor(self, name: Str) -> read Governor {
+  @governors.get(name) else fail not_listed("governor", name, @governors.keys())
+}
+
+pub fn Study.scenario(self, name: Str) -> read Scenario {
+  @scenarios.get(name) else fail not_listed("scenario", name, @scenarios.keys())
+}
+
+fn not_listed(kind: Str, name: Str, names: [Text]) -> Invalid {
+  Invalid { message: "there's no {kind} named {json.quote(name)}, only {names.join(", ")}" }
+}
