@@ -14,6 +14,15 @@ pub data Entry { governor: Text, trials: List<Trial> }
 pub data Verdict { entries: List<Entry>, recommended: Size? }
 
 pub fn judge(study: Study) -> Verdict {
+  claim result.entries.size == study.governors.size
+
+  // The governor that's recommended was tried everywhere, and never got too hot or shut down.
+  claim if result.recommended is some(i) {
+    is_complete(result.entries[i].trials, study) and every trial in result.entries[i].trials {
+      trial.outcome.peak_case_c <= study.handset.case_limit_c and not trial.outcome.has_shut_down
+    }
+  }
+
   var entries = List<Entry>()
   for name, entrant in study.governors {
     entries.push(Entry { governor: name, trials: try_everywhere(study, entrant) })
@@ -23,7 +32,19 @@ pub fn judge(study: Study) -> Verdict {
   Verdict { entries, recommended }
 }
 
+spec fn is_complete(trials: [Trial], study: Study) -> Bool {
+  every name, _ in study.scenarios {
+    has_trial(trials, name, :open_air) and has_trial(trials, name, :cover)
+  }
+}
+
+spec fn has_trial(trials: [Trial], scenario: Str, enclosure: Enclosure) -> Bool {
+  any trial in trials { trial.scenario == scenario and trial.enclosure == enclosure }
+}
+
 fn try_everywhere(study: Study, entrant: Governor) -> List<Trial> {
+  claim is_complete(result, study)
+
   var trials = List<Trial>()
   for name, scenario in study.scenarios {
     for enclosure in Enclosure.all {
@@ -44,6 +65,8 @@ pub fn Trial.is_safe(self, limit_c: Celsius) -> Bool {
 fn Entry.is_safe(self, limit_c: Celsius) -> Bool { @trials.all(trial => trial.is_safe(limit_c)) }
 
 pub fn Entry.frames(self) -> Tally {
+  claim result.late + result.dropped == missed_frames(self)
+
   var total = Tally {}
   for trial in @trials { total = total.plus(trial.outcome.frames) }
   total
@@ -53,8 +76,21 @@ pub fn Entry.charged_milliwatt_hours(self) -> Int {
   @trials.sum(trial => trial.outcome.charged_milliwatt_hours)
 }
 
+spec fn missed_frames(entry: Entry) -> Int {
+  entry.trials.sum(trial => trial.outcome.frames.late + trial.outcome.frames.dropped)
+}
+
 // Returns the position of the best safe entry. Of equals, it's the first.
 fn recommend(entries: [Entry], limit_c: Celsius) -> Size? {
+  claim if result is some(i) { i < entries.size and entries[i].is_safe(limit_c) }
+
+  // If any entry is safe, one is recommended, and no safe entry missed fewer frames.
+  claim every entry in entries {
+    if entry.is_safe(limit_c) {
+      result is some(i) and missed_frames(entries[i]) <= missed_frames(entry)
+    }
+  }
+
   var best: Size? = none
   for i, entry in entries {
     if not entry.is_safe(limit_c) { continue }
