@@ -25,7 +25,7 @@ fn heading(trial: Trial) -> Text { "{trial.scenario}, {trial.enclosure.label}" }
 
 fn trial_table(entries: [Entry], index: Size, limit_c: Celsius) -> Text {
   var rows: List<List<Text>> = [
-    ["governor", "on time", "late", "dropped", "charged Wh", "peak case °C"],
+    ["governor", "on time", "late", "dropped", "charged Wh", "swings", "ripple °C", "peak case °C"],
   ]
   for entry in entries {
     trial = entry.trials[index]
@@ -36,6 +36,8 @@ fn trial_table(entries: [Entry], index: Size, limit_c: Celsius) -> Text {
       outcome.frames.late.with_commas(),
       outcome.frames.dropped.with_commas(),
       watt_hours(outcome.charged_milliwatt_hours),
+      outcome.allowance_swings.with_commas(),
+      outcome.case_ripple_c.to_fixed(1),
       rounded_up(outcome.peak_case_c),
       faults(trial, limit_c),
     ])

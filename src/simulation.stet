@@ -7,11 +7,14 @@ import ./governor { Decision, Governor, Observation, Regulator }
 import ./handset { Celsius, Handset, Role }
 import ./heat { step_ms, steps_per_second }
 import ./sensor { Probe }
+import ./swings { Swings }
 import ./work { Speed, micros_per_second }
 import ./workload { Arrival, Phase, Playback }
 
 const step_micros = step_ms * 1000
 const charge_per_milliwatt_hour = 3600 * micros_per_second  // Charge is counted in mW times µs.
+const least_swing_milliwatts = 500.0
+const least_ripple_c = 0.1
 
 pub type WattHours = Decimal(3) where 0 <= it <= 1000
 pub type Phases = List<Phase> where it.size > 0, "needs at least one phase"
@@ -38,6 +41,8 @@ pub data Second {
 pub data Outcome {
   frames: Tally,
   peak_case_c: F64,
+  allowance_swings: Size,
+  case_ripple_c: F64,  // This is the depth of the deepest swing in the case temperature.
   has_shut_down: Bool,
   charged_milliwatt_hours: Int,
 }
@@ -63,6 +68,8 @@ pub fn run(handset: Handset, governor: Governor, scenario: Scenario, enclosure: 
   outcome = Outcome {
     frames: phone.renderer.tally,
     peak_case_c: phone.peak_case_c,
+    allowance_swings: phone.allowance_swings.count,
+    case_ripple_c: phone.case_swings.deepest,
     has_shut_down: phone.decision is none,
     charged_milliwatt_hours: charged / charge_per_milliwatt_hour,
   }
@@ -83,6 +90,8 @@ type Phone {
   demand: Demand,
   battery_room: Size,
   peak_case_c: F64,
+  allowance_swings: Swings,
+  case_swings: Swings,
   now: Size = 0,         // in microseconds
   busy: Busy = Busy {},  // so far in this step
   sums: Sums = Sums {},  // so far in this second
@@ -112,6 +121,8 @@ fn Phone.new(
     demand: Demand(),
     battery_room: scenario.charge_watt_hours.units * charge_per_milliwatt_hour,
     peak_case_c: scenario.air_c,
+    allowance_swings: Swings(least_swing_milliwatts),
+    case_swings: Swings(least_ripple_c),
   }
 }
 
@@ -185,11 +196,14 @@ fn Phone.finish_step(edit self) {
     shares = [share_of_step(busy.computing), share_of_step(busy.graphics), share_of_step(charging)]
     @sums.heat_watts += @body.step(decision.levels, shares)
     @sums.allowance_watts += F64(decision.milliwatts) / 1000.0
+    @allowance_swings.add(F64(decision.milliwatts))
   } else {
     @body.step_unpowered()
   }
 
-  @peak_case_c = max(@peak_case_c, @body.case_celsius())
+  case_c = @body.case_celsius()
+  @peak_case_c = max(@peak_case_c, case_c)
+  @case_swings.add(case_c)
 
   // This also ends a runaway of heat and leakage long before the numbers could overflow.
   if @body.hottest_celsius() >= @handset.shutdown_c { @decision = none }

@@ -44,6 +44,18 @@ test "a sensor's delay puts throttling off by just that long, and the case gets 
   expect delayed.outcome.peak_case_c > prompt.outcome.peak_case_c + 1.0
 }
 
+test "bursts between two trip points oscillate, and a steady cap doesn't" {
+  trip = Trip { sensor: "skin", trip_c: 28.0, release_c: 26.5, throttled_watts: 0 }
+  bursts = run(tiny_handset(), Governor { zones: [:trip(trip)] }, game(200), :open_air)
+  spells = bursts.seconds.chunks_by(second => second.allowance_watts == 0.0).size
+  releases = (spells - 1) / 2
+  expect releases > 3 and bursts.outcome.allowance_swings == releases
+  expect bursts.outcome.case_ripple_c.is_near(28.0 - 26.5, 0.2)
+
+  steady = run(tiny_handset(), Governor { max_watts: 2.5 }, game(200), :open_air).outcome
+  expect steady.allowance_swings == 0 and steady.case_ripple_c == 0.0
+}
+
 test "a peak between two whole seconds is caught" {
   var handset = tiny_handset()
   handset.stores["chip"].joules_per_c = 0.001

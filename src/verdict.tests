@@ -4,7 +4,15 @@ fn trial(
   charged: Int = 0,
   has_shut_down: Bool = false,
 ) -> Trial {
-  outcome = Outcome { frames, peak_case_c, has_shut_down, charged_milliwatt_hours: charged }
+  outcome = Outcome {
+    frames,
+    peak_case_c,
+    allowance_swings: 0,
+    case_ripple_c: 0.0,
+    has_shut_down,
+    charged_milliwatt_hours: charged,
+  }
+
   Trial { scenario: "game", enclosure: :cover, outcome }
 }
 
