@@ -6,13 +6,20 @@ import ./body { Enclosure }
 import ./report
 import ./simulation
 import ./study { Study }
+import ./timeline { Lane }
 import ./trace_csv
 import ./verdict
 
 // Steps heat through an invented phone, and compares the governors that divide its power.
 type Command =
-  | compare(study: cli.File)              // try every governor in every scenario, and recommend one
+  | compare(study: cli.File)  // try every governor in every scenario, and recommend one
+  | timeline(study: cli.File, TimelineOptions)  // draw every governor's way through one scenario
   | trace(study: cli.File, TraceOptions)  // print one run as CSV, a row for each second
+
+data TimelineOptions {
+  scenario: Text,
+  cover: Bool,  // put the phone in its cover
+}
 
 data TraceOptions {
   governor: Text,
@@ -21,6 +28,8 @@ data TraceOptions {
 }
 
 Command is cli.Cli
+
+TimelineOptions is cli.Cli { scenario as "-s --scenario NAME" }
 
 TraceOptions is cli.Cli {
   governor as "-g --governor NAME", scenario as "-s --scenario NAME"
@@ -34,25 +43,35 @@ data Answer { text: Text, exit_code: u8 = 0 }
 
 fn answer(command: Command) -> Answer {
   match command {
-    :compare(file) => {
-      studied = load(file)
-      judged = verdict.judge(studied)
-      Answer {
-        text: report.format(judged, studied.handset.case_limit_c),
-        exit_code: if judged.recommended is none { exit_none_safe } else { 0 },
-      }
-    }
-    :trace(file, options) => {
-      studied = load(file)
-      run = simulation.run(
-        studied.handset,
-        studied.governor(options.governor),
-        studied.scenario(options.scenario),
-        enclosure(options.cover),
-      )
-      Answer { text: trace_csv.format(run) }
-    }
+    :compare(file) => compare(load(file))
+    :timeline(file, options) => Answer { text: draw_timeline(load(file), options) }
+    :trace(file, options) => Answer { text: trace_run(load(file), options) }
   }
+}
+
+fn compare(studied: Study) -> Answer {
+  judged = verdict.judge(studied)
+  Answer {
+    text: report.format(judged, studied.handset.case_limit_c),
+    exit_code: if judged.recommended is none { exit_none_safe } else { 0 },
+  }
+}
+
+fn draw_timeline(studied: Study, options: TimelineOptions) -> Text {
+  scenario = studied.scenario(options.scenario)
+  around = enclosure(options.cover)
+  lanes = studied.governors.map((name, entrant) => {
+    Lane { governor: name, run: simulation.run(studied.handset, entrant, scenario, around) }
+  })
+
+  title = "{options.scenario}, {around.label}"
+  timeline.format(title, lanes, scenario.air_c, studied.handset.case_limit_c)
+}
+
+fn trace_run(studied: Study, options: TraceOptions) -> Text {
+  entrant = studied.governor(options.governor)
+  scenario = studied.scenario(options.scenario)
+  trace_csv.format(simulation.run(studied.handset, entrant, scenario, enclosure(options.cover)))
 }
 
 fn load(file: cli.File) -> Study { study.parse(io.read_text(file.path())) }

@@ -41,6 +41,14 @@ test "with a higher limit the faster governor wins, and with a lower one nobody 
   })
 }
 
+test "the timeline shows the limit broken only in the cover" with scenarios {
+  with_tool(() => {
+    expect not run_command("timeline tiny.json -s game").stdout.contains("!!")
+    covered = run_command("timeline tiny.json -s game --cover").stdout
+    expect covered.starts_with("game, cover: 60 s") and covered.contains("█!!")
+  })
+}
+
 test "a wrong file or name exits with 2" with scenarios {
   with_tool(() => {
     expect run_command("trace x -g hot -s game")

@@ -28,9 +28,10 @@ pub data Scenario {
 
 pub Scenario is Json
 
-// Watts are averages over the second. Temperatures and speeds are those at its end.
+// Watts are averages over the second. Speeds, and temperatures but the peak, are those at its end.
 pub data Second {
   case_c: F64,
+  peak_case_c: F64,
   hottest_c: F64,
   allowance_watts: F64,
   heat_watts: F64,
@@ -67,7 +68,7 @@ pub fn run(handset: Handset, governor: Governor, scenario: Scenario, enclosure: 
   charged = scenario.charge_watt_hours.units * charge_per_milliwatt_hour - phone.battery_room
   outcome = Outcome {
     frames: phone.renderer.tally,
-    peak_case_c: phone.peak_case_c,
+    peak_case_c: seconds.map(second => second.peak_case_c).max() else panic("a run has a second"),
     allowance_swings: phone.allowance_swings.count,
     case_ripple_c: phone.case_swings.deepest,
     has_shut_down: phone.decision is none,
@@ -89,7 +90,7 @@ type Phone {
   renderer: Renderer,
   demand: Demand,
   battery_room: Size,
-  peak_case_c: F64,
+  peak_case_c: F64,  // so far in this second
   allowance_swings: Swings,
   case_swings: Swings,
   now: Size = 0,         // in microseconds
@@ -132,6 +133,7 @@ fn Phone.play_second(edit self, arrivals: [Arrival], is_last: Bool) -> Second {
 
   end = @now + micros_per_second
   counted_before = @renderer.tally
+  @peak_case_c = @body.case_celsius()
   for arrival in arrivals {
     @advance_to(arrival.at)
     @demand.observe(arrival)
@@ -145,6 +147,7 @@ fn Phone.play_second(edit self, arrivals: [Arrival], is_last: Bool) -> Second {
   sums = replace(edit @sums, Sums {})
   Second {
     case_c: @body.case_celsius(),
+    peak_case_c: @peak_case_c,
     hottest_c: @body.hottest_celsius(),
     allowance_watts: sums.allowance_watts / F64(steps_per_second),
     heat_watts: sums.heat_watts / F64(steps_per_second),

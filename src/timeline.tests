@@ -1,0 +1,53 @@
+import ./frames { Tally }
+import ./simulation { Outcome }
+
+fn second(frames: Tally, heat_watts: F64, peak_case_c: F64) -> Second {
+  Second {
+    case_c: 0.0,
+    peak_case_c,
+    hottest_c: 0.0,
+    allowance_watts: 0.0,
+    heat_watts,
+    speeds: none,
+    frames,
+  }
+}
+
+fn lane(governor: Str, seconds: List<Second>) -> Lane {
+  outcome = Outcome {
+    frames: Tally {},
+    peak_case_c: 0.0,
+    allowance_swings: 0,
+    case_ripple_c: 0.0,
+    has_shut_down: false,
+    charged_milliwatt_hours: 0,
+  }
+
+  Lane { governor, run: Run { outcome, seconds } }
+}
+
+test "lanes share their scales, and mark a rest and a broken limit" {
+  fast = lane("fast", [second(Tally { on_time: 7 }, 7.0, 37.0), second(Tally {}, 0.0, 37.1)])
+  slow = lane("slow", [
+    second(Tally { on_time: 3, late: 4 }, 2.0, 30.0),
+    second(Tally { dropped: 1 }, 1.0, 34.0),
+  ])
+  expect format("game", [fast, slow], 30.0, 37.0) == """
+    game: 2 s, at 1 s a column
+    Bars show 0 to 100% on time, 0 to 7.0 W of heat, and a case at 30 to 37 °C (! is over).
+
+    fast  on time  █·
+          heat     █▁
+          case     █!
+
+    slow  on time  ▄▁
+          heat     ▃▂
+          case     ▁▅
+
+    """
+}
+
+test "one hot second shows in a long run, even in a last column that's short" {
+  seconds = List.filled(120, second(Tally {}, 0.0, 30.0)) + [second(Tally {}, 0.0, 38.0)]
+  expect format("game", [lane("a", seconds)], 30.0, 37.0).ends_with("  {"▁".repeat(40)}!\n")
+}
