@@ -1,5 +1,7 @@
 import ./fixtures { tiny_handset }
-import ./workload { FrameWork }
+import ./handset { float_watts }
+import ./sensor { Sensor }
+import ./workload { FrameRate, FrameWork, Percent }
 import ./zone { Trip }
 
 // Ten frames a second. At their top levels, computing is busy half the time and graphics a quarter.
@@ -74,4 +76,40 @@ test "a runaway of leakage shuts the phone down, and its other frames are droppe
   expect played.outcome.frames.total() == 600
   last = played.seconds[59]
   expect last.speeds is none and last.heat_watts == 0.0 and last.frames == Tally { dropped: 10 }
+}
+
+type Brief = Int where 1 <= it <= 3
+data Spell { seconds: Brief, fps: FrameRate, work: FrameWork, jitter_percent: Percent }
+
+test "under any governor, frames add up, levels are listed, and the peak is the peak" (
+  generated: Governor,
+  spells: [Spell; 2],
+  air_c: Celsius,
+  enclosure: Enclosure,
+  charge_watt_hours: WattHours,
+) {
+  var handset = tiny_handset()
+  for zone in generated.zones {
+    handset.sensors[zone.sensor()] = Sensor { store: "chip", delay_ms: 50 }
+  }
+
+  phases = spells.map(spell => Phase {
+    seconds: spell.seconds,
+    fps: spell.fps,
+    frames: if spell.fps == 0 { [] } else { [spell.work] },
+    jitter_percent: spell.jitter_percent,
+  })
+
+  played = run(handset, generated, Scenario { air_c, phases, charge_watt_hours }, enclosure)
+
+  var counted = Tally {}
+  for second in played.seconds {
+    counted = counted.plus(second.frames)
+    expect air_c <= second.case_c <= played.outcome.peak_case_c
+    if second.speeds is some(speeds) { expect speeds[..] is [100 | 200, 50 | 100, 0 | 3600] }
+    if generated.max_watts is some(cap) { expect second.allowance_watts <= float_watts(cap) + 1e-9 }
+  }
+
+  expect counted == played.outcome.frames
+  expect counted.total() == spells.sum(spell => spell.seconds * spell.fps)
 }

@@ -1,6 +1,6 @@
 #!/bin/sh
 # Tests the output and exit codes of the built program, $PROGRAM. It runs in an empty folder.
-set -eu
+set -e
 
 # Runs a command, saves what it prints in the files out and err, and checks its exit code.
 expect_exit() {
@@ -19,6 +19,13 @@ expect_text() {
 }
 
 example=$(dirname "$0")/../examples/ember.json
+
+expect_exit 0 "$PROGRAM" compare "$example"
+expect_text out 'Recommended: smooth'
+expect_text out 'fails 1 of 6 runs; too hot in summer-match, cover'
+
+expect_exit 0 "$PROGRAM" timeline "$example" --scenario game --cover
+expect_text out 'game, cover: 1800 s'
 
 expect_exit 0 "$PROGRAM" trace "$example" --governor burst --scenario game --cover
 test "$(wc -l < out)" -eq 1801

@@ -1,0 +1,38 @@
+#!/bin/sh
+# Runs studies whose numbers are at the ends of their ranges.
+set -e
+
+# Takes the leak in watts, and a phase's seconds and frames per second.
+study() {
+  part='{"store": "chip", "leak_doubles_every_c": 5,
+    "levels": [{"speed": 0, "watts": 0}, {"speed": 1000000, "watts": 1000, "leak_watts": '$1'}]}'
+  cat <<END
+{"handset": {
+  "case_limit_c": 200, "shutdown_c": 200, "links": [], "sensors": {},
+  "stores": {"chip": {"joules_per_c": 0.001, "air_watts_per_c": 1000, "is_case": true}},
+  "cover": {"chip": {"joules_per_c": 100000, "contact_watts_per_c": 1000, "air_watts_per_c": 1000}},
+  "computing": $part, "graphics": $part, "charging": $part},
+ "governors": {"all": {"period_ms": 3600000}},
+ "scenarios": {"long": {"air_c": 190, "charge_watt_hours": 1000, "phases": [{"seconds": $2, "fps": $3,
+  "jitter_percent": 100, "frames": [{"computing": 100000, "graphics": 100000}]}]}}}
+END
+}
+
+frames_in_trace() {
+  "$PROGRAM" trace "$1" -g all -s long > out
+  awk -F, 'NR > 1 { frames += $9 + $10 + $11 } END { print frames }' out
+}
+
+study 0 1000000 1 > longest.json
+test "$(frames_in_trace longest.json)" -eq 1000000
+
+study 0 3600 1000 > fastest.json
+test "$(frames_in_trace fastest.json)" -eq 3600000
+
+study 1000 60 1000 > runaway.json
+code=0
+"$PROGRAM" compare runaway.json > out || code=$?
+test "$code" -eq 1
+grep -q 'too hot and shut down' out
+# The store is so small that it cools again within the first column.
+"$PROGRAM" timeline runaway.json -s long | grep -q 'case *!▁'
