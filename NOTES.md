@@ -19,3 +19,22 @@
 5. Heat is neither made nor lost: what the phone gives off is in its stores, or went to the air.
 6. The contest is fair. Every governor gets the same frames, and learns a temperature only after
    its sensor's delay.
+
+## Other rules
+- Heat moves in steps of 10 ms, so sensor delays and governor periods are multiples of 10 ms.
+- A run ends with its last phase. To see heat soak out to the case afterward, end with a rest.
+- Frames that are unfinished when a run ends are dropped.
+- A phone that shuts down stays off, drops its remaining frames, and has no speeds in a trace.
+- Ties on missed frames go to fewer dropped frames, then to more charge, then to the first listed.
+- "Recent frames" are those that have arrived in this second and the last. Before the first frame
+  there are none, so a governor with `headroom_percent` starts at the lowest levels.
+- The allowance is never more than the sum of the parts' top levels, and is charged a level's full
+  watts even if the part is often idle.
+- When a part's next level doesn't fit, what's left goes to the others, whatever their priority.
+- A `pi` zone's integral rests only while its allowance is at nothing or at the most. It still winds
+  up under a light load just below the target, as a real one does.
+- A swing that a change of workload causes counts like any other.
+- A peak is shown rounded up, so one that's over the limit never looks equal to it.
+- A study with an unknown field, a repeated name or a number out of range is refused. The ranges are
+  far beyond any phone, and keep the arithmetic finite: up to 1,000 W, 1,000 fps and 1,000,000 s a
+  phase, for example. The message gives the range.
