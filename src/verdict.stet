@@ -23,6 +23,16 @@ pub fn judge(study: Study) -> Verdict {
     }
   }
 
+  // If any governor stayed safe, one is recommended, and none of the safe ones missed fewer frames.
+  claim every entry in result.entries {
+    if entry.trials.all(
+      trial => trial.outcome.peak_case_c <= study.handset.case_limit_c
+        and not trial.outcome.has_shut_down
+    ) {
+      result.recommended is some(i) and missed_frames(result.entries[i]) <= missed_frames(entry)
+    }
+  }
+
   var entries = List<Entry>()
   for name, entrant in study.governors {
     entries.push(Entry { governor: name, trials: try_everywhere(study, entrant) })
