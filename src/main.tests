@@ -49,6 +49,17 @@ test "the timeline shows the limit broken only in the cover" with scenarios {
   })
 }
 
+test "a name can't send control characters to the terminal" with scenarios {
+  with_tool(() => {
+    write_file(
+      "odd.json",
+      tiny_study_json().replace("cool", `c\u001bl`).replace("rest", `r\u001bt`),
+    )
+    answered = run_command("compare odd.json")
+    expect answered.exit_code == 0 and not answered.stdout.contains("\u{1b}")
+  })
+}
+
 test "a wrong file or name exits with 2" with scenarios {
   with_tool(() => {
     expect run_command("trace x -g hot -s game")

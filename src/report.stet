@@ -1,4 +1,5 @@
 // Writes a verdict for people to read.
+import printf
 import unicode { Align }
 import ./frames { Tally }
 import ./handset { Celsius }
@@ -14,14 +15,16 @@ pub fn format(verdict: Verdict, limit_c: Celsius) -> Text {
 
   text.add("Overall, with a case limit of {limit_c} °C\n{overall_table(verdict, limit_c)}\n")
   text.add(match verdict.recommended {
-    some(i) => "Recommended: {verdict.entries[i].governor}\n"
+    some(i) => "Recommended: {printf.replace_control_chars(verdict.entries[i].governor)}\n"
     none => "No governor can be recommended.\n"
   })
 
   text
 }
 
-fn heading(trial: Trial) -> Text { "{trial.scenario}, {trial.enclosure.label}" }
+fn heading(trial: Trial) -> Text {
+  "{printf.replace_control_chars(trial.scenario)}, {trial.enclosure.label}"
+}
 
 fn trial_table(entries: [Entry], index: Size, limit_c: Celsius) -> Text {
   var rows: List<List<Text>> = [

@@ -1,4 +1,5 @@
 // Draws each governor's way through one scenario as rows of bars, all on the same scales.
+import printf
 import unicode
 import ./handset { Celsius }
 import ./simulation { Run, Second }
@@ -35,7 +36,7 @@ pub fn format(title: Str, lanes: [Lane], air_c: Celsius, limit_c: Celsius) -> Te
   }
 
   """
-    {unicode.format_table([[title]], []).trim_end()}: {duration} s, at {seconds_per_column} s a column
+    {printf.replace_control_chars(title)}: {duration} s, at {seconds_per_column} s a column
     Bars show 0 to 100% on time, 0 to {heat_scale.high.to_fixed(1)} W of heat, and a case at {case_scale.low} to {limit_c} °C (! is over).
     {unicode.format_table(rows, [])}
     """
