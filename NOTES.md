@@ -26,8 +26,8 @@
 - Frames that are unfinished when a run ends are dropped.
 - A phone that shuts down stays off, drops its remaining frames, and has no speeds in a trace.
 - Ties on missed frames go to fewer dropped frames, then to more charge, then to the first listed.
-- "Recent frames" are those that have arrived in this second and the last. Before the first frame
-  there are none, so a governor with `headroom_percent` starts at the lowest levels.
+- "Recent frames" are those that have arrived in this second and the last, including one that
+  arrives just as the governor decides. With none, `headroom_percent` asks for the lowest levels.
 - The allowance is never more than the sum of the parts' top levels, and is charged a level's full
   watts even if the part is often idle.
 - When a part's next level doesn't fit, what's left goes to the others, whatever their priority.
