@@ -1,13 +1,30 @@
 import ./fixtures { tiny_handset }
-import ./handset { float_watts }
+import ./handset { Level, float_watts }
 import ./sensor { Sensor }
-import ./workload { FrameRate, FrameWork, Percent }
+import ./workload { FrameRate, FrameWork, Megacycles, Percent }
 import ./zone { Trip }
 
 // Ten frames a second. At their top levels, computing is busy half the time and graphics a quarter.
 fn game(seconds: Int) -> Scenario {
   frames: List<FrameWork> = [FrameWork { computing: 10, graphics: 2.5 }]
   Scenario { air_c: 20.0, phases: [Phase { seconds, fps: 10, frames }] }
+}
+
+// The tiny handset with these speeds for its processors. They give off too little to shut it down.
+fn handset_with(computing: [Speed], graphics: [Speed]) -> Handset {
+  var handset = tiny_handset()
+  handset.computing.levels = computing.map(speed => Level { speed, watts: 1 })
+  handset.graphics.levels = graphics.map(speed => Level { speed, watts: 1 })
+  handset
+}
+
+// A second of frames that are all alike.
+fn steady_second(fps: FrameRate, computing: Megacycles, graphics: Megacycles) -> Phase {
+  Phase { seconds: 1, fps, frames: [FrameWork { computing, graphics }] }
+}
+
+fn play(handset: Handset, governor: Governor, phases: Phases) -> Run {
+  run(handset, governor, Scenario { air_c: 20.0, phases }, :open_air)
 }
 
 test "a part gives off its watts only while it's busy" {
@@ -23,6 +40,20 @@ test "a governor with no headroom finishes the same frames on less heat" {
   expect played.outcome.frames == Tally { on_time: 20 }
   expect played.seconds[1].speeds == [100, 50, 0]
   expect played.seconds[1].heat_watts.is_near(0.5 + 0.5 + 0.5 / 2.0, 1e-9)
+}
+
+fn speeds_asked_for(headroom_percent: Percent, computing: Megacycles) -> List<Speed>? {
+  handset = handset_with([1000, 1500, 1700], [420, 900])
+  play(handset, Governor { headroom_percent }, [
+    steady_second(60, computing, 3.5),
+  ]).seconds[0].speeds
+}
+
+test "a level that leaves just enough headroom is the one that's asked for" {
+  expect speeds_asked_for(0, 25) == [1500, 420, 0]
+  expect speeds_asked_for(0, 25.000001) == [1700, 420, 0]
+  expect speeds_asked_for(5, 23.808) == [1500, 420, 0]
+  expect speeds_asked_for(5, 23.81) == [1700, 420, 0]
 }
 
 test "charging and its heat stop when the battery is full" {
