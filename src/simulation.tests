@@ -11,7 +11,7 @@ fn game(seconds: Int) -> Scenario {
 }
 
 // The tiny handset with these speeds for its processors. They give off too little to shut it down.
-fn handset_with(computing: [Speed], graphics: [Speed]) -> Handset {
+fn handset_with(computing: [Int], graphics: [Int]) -> Handset {
   var handset = tiny_handset()
   handset.computing.levels = computing.map(speed => Level { speed, watts: 1 })
   handset.graphics.levels = graphics.map(speed => Level { speed, watts: 1 })
@@ -54,6 +54,45 @@ test "a level that leaves just enough headroom is the one that's asked for" {
   expect speeds_asked_for(0, 25.000001) == [1700, 420, 0]
   expect speeds_asked_for(5, 23.808) == [1500, 420, 0]
   expect speeds_asked_for(5, 23.81) == [1700, 420, 0]
+}
+
+type Playing = FrameRate where it > 0
+type Megahertz = Int where 2 <= it < 100_000  // At 1 fps, no frame can fill a faster processor.
+type Nudge = Int where -1 <= it <= 1
+
+// Work that's within a cycle or two of the most that a processor can do with this much to spare.
+fn near_limit(
+  mhz: Megahertz,
+  fps: Playing,
+  nudge: Nudge,
+  spare_percent: Percent = 0,
+) -> Megacycles {
+  most = mhz * 1_000_000 * 100 / (fps * (100 + spare_percent))
+  Megacycles.units(most + nudge)
+}
+
+test "each processor asks for the lowest level that leaves its headroom for every recent frame" (
+  mhz: [Megahertz; 2],
+  headroom_percent: Percent,
+  seconds: [(Playing, Nudge, Nudge); 2],
+) {
+  phases = seconds.map(
+    ((fps, computing, graphics)) => steady_second(
+      fps,
+      near_limit(mhz[0], fps, computing, headroom_percent),
+      near_limit(mhz[1], fps, graphics, headroom_percent),
+    )
+  )
+
+  listed = mhz.map(middle => [middle - 1, middle, middle + 1, middle + 2])
+  played = play(handset_with(listed[0], listed[1]), Governor { headroom_percent }, phases)
+  speeds = played.seconds[1].speeds else panic("the phone is on")
+  for i, levels in listed {
+    expect speeds[i] == levels.first_where(speed => phases.all(phase => {
+      megacycles = if i == 0 { phase.frames[0].computing } else { phase.frames[0].graphics }
+      speed * 1_000_000 * 100 >= megacycles.units * phase.fps * (100 + headroom_percent)
+    }))
+  }
 }
 
 test "charging and its heat stop when the battery is full" {
