@@ -51,7 +51,7 @@ copy of [examples/ember.json](examples/ember.json). Below, `=` gives a default.
 |-|-|
 | `period_ms` = 100 | How often it decides. |
 | `max_watts` | An optional cap on the allowance. |
-| `headroom_percent` | Each processor asks for the lowest level with this much speed to spare for its recent frames. Without it, they ask for the top level. |
+| `headroom_percent` | Each processor asks for the lowest level whose MHz is at least megacycles × fps × (100 + this) / 100 for each recent frame, with nothing rounded. If there's none, or without this field, it asks for the top level. |
 | `sharing` | `{"type": "frames_first"}` (the default), `{"type": "charging_first"}`, or `{"type": "weighted"}` with whole weights for `computing`, `graphics` and `charging`. |
 | `zones` = [] | Each has a `type` and a `sensor`, and sets an allowance. The lowest applies. |
 | type `trip` | Cuts to `throttled_watts` at `trip_c`, until it's back at `release_c`. |

@@ -1,8 +1,9 @@
 // Remembers how fast the processors have lately needed to be. It only knows of frames that have
 // already arrived.
-import ./workload { Arrival }
+import ./frames { Frame }
+import ./workload { FrameRate }
 
-// The speeds, in MHz, at which a frame would be just on time.
+// The speeds at which a frame would be just on time. They're in Hz, so that they are exact.
 pub data Need { computing: Size = 0, graphics: Size = 0 }
 
 fn Need.or_greater(self, other: Need) -> Need {
@@ -13,12 +14,9 @@ pub type Demand { this_second: Need = Need {}, last_second: Need = Need {} }
 
 pub fn Demand.new() -> Demand { Demand {} }
 
-pub fn Demand.observe(edit self, arrival: Arrival) {
-  micros = arrival.frame.deadline - arrival.at
-  @this_second = @this_second.or_greater(Need {
-    computing: arrival.frame.computing.ceil_div(micros),
-    graphics: arrival.frame.graphics.ceil_div(micros),
-  })
+pub fn Demand.observe(edit self, frame: Frame, fps: FrameRate) {
+  need = Need { computing: frame.computing * fps, graphics: frame.graphics * fps }
+  @this_second = @this_second.or_greater(need)
 }
 
 pub fn Demand.end_second(edit self) { @last_second = replace(edit @this_second, Need {}) }

@@ -9,6 +9,8 @@ import ./work { Speed }
 import ./workload { Percent }
 import ./zone { Control, Zone }
 
+const hertz_per_megahertz = 1_000_000
+
 pub type Period = Milliseconds where it > 0, "must be at least 10"
 
 pub data Governor {
@@ -78,5 +80,6 @@ fn Governor.wanted_level(self, role: Role, levels: [Level], seen: Observation) -
   }
 
   headroom = @headroom_percent else return top
-  levels.find_where(level => level.speed * 100 >= need * (100 + headroom)) else top
+  levels.find_where(level => level.speed * hertz_per_megahertz * 100 >= need * (100 + headroom))
+    else top
 }

@@ -19,8 +19,10 @@ test "with no limits, the processors run flat out, and the charger only when it'
 
 test "a processor asks for the lowest level that leaves its headroom" {
   governor = Governor { headroom_percent: 25 }
-  expect first_decision(governor, need: Need { computing: 80, graphics: 41 }).levels == [0, 1, 0]
-  expect first_decision(governor, need: Need { computing: 999, graphics: 40 }).levels == [1, 0, 0]
+  heavy_graphics = Need { computing: 80_000_000, graphics: 40_000_001 }
+  heavy_computing = Need { computing: 999_000_000, graphics: 40_000_000 }
+  expect first_decision(governor, need: heavy_graphics).levels == [0, 1, 0]
+  expect first_decision(governor, need: heavy_computing).levels == [1, 0, 0]
 }
 
 test "the allowance is the least of the cap and the zones" {

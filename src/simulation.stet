@@ -136,7 +136,7 @@ fn Phone.play_second(edit self, arrivals: [Arrival], is_last: Bool) -> Second {
   @peak_case_c = @body.case_celsius()
   for arrival in arrivals {
     @advance_to(arrival.at)
-    @demand.observe(arrival)
+    @demand.observe(arrival.frame, fps: arrivals.size)
     @renderer.offer(arrival.frame)
   }
 
