@@ -3,6 +3,7 @@ import server/scenarios { CommandResult, run_command, start_command, write_file 
 import ./fixtures { tiny_study_json }
 
 const tiny_report: Str = embed "../test/tiny.report"
+const round_report: Str = embed "../test/round.report"
 
 fn with_tool(scene: fn()) {
   scenarios.run(main, autostart: false, files: [("tiny.json", tiny_study_json())], scene)
@@ -78,5 +79,108 @@ test "a reader that goes away ends the tool with 141" with scenarios {
     process = start_command("trace tiny.json -g hot -s game")
     process.close_output()
     expect process.wait_for_exit(1m) == 141
+  })
+}
+
+// A study with one scenario, whose processors have round speeds.
+fn round_study(governors: Str, phases: [Str]) -> Text {
+  `
+    {"handset": {
+      "case_limit_c": 44, "shutdown_c": 110, "sensors": {},
+      "stores": {"chip": {"joules_per_c": 0.5}, "back": {"joules_per_c": 2, "air_watts_per_c": 0.25, "is_case": true}},
+      "links": [{"from": "chip", "to": "back", "watts_per_c": 0.5}],
+      "cover": {"back": {"joules_per_c": 1, "contact_watts_per_c": 0.5, "air_watts_per_c": 0.25}},
+      "computing": {"store": "chip", "levels": [{"speed": 1000, "watts": 0.5}, {"speed": 1500, "watts": 1}, {"speed": 1700, "watts": 1.7}]},
+      "graphics": {"store": "chip", "levels": [{"speed": 420, "watts": 0.7}, {"speed": 900, "watts": 3}]},
+      "charging": {"store": "back", "levels": [{"speed": 0, "watts": 0}]}
+    },
+    "governors": GOVERNORS,
+    "scenarios": {"game": {"air_c": 25, "phases": [PHASES]}}}
+    `
+    .replace("GOVERNORS", governors)
+    .replace("PHASES", phases.join(", "))
+}
+
+fn expect_trace(governor: Str, phases: [Str], rows: [Str]) {
+  header = "second,case_c,hottest_c,allowance_watts,heat_watts,"
+    + "computing_mhz,graphics_mhz,charging_mw,on_time,late,dropped"
+  with_tool(() => {
+    write_file("round.json", round_study(`{"g": ` + governor + "}", phases))
+    expect run_command("trace round.json --governor g --scenario game")
+      == CommandResult { stdout: "{header}\n{rows.join("\n")}\n" }
+  })
+}
+
+test "a level that is just fast enough shows every frame on time" with scenarios {
+  expect_trace(
+    `{}`,
+    phases: [`{"seconds": 2, "fps": 60, "frames": [{"computing": 17, "graphics": 15}]}`],
+    rows: [
+      "1,25.66,30.26,4.700,4.020,1700,900,0,60,0,0",
+      "2,26.87,32.86,4.700,4.020,1700,900,0,60,0,0",
+    ],
+  )
+}
+
+test "just enough speed is enough at 30 and 120 fps, and after a rest" with scenarios {
+  expect_trace(
+    `{"max_watts": 1.7}`,
+    phases: [
+      `{"seconds": 1, "fps": 30, "frames": [{"computing": 50, "graphics": 14}]}`,
+      `{"seconds": 1}`,
+      `{"seconds": 1, "fps": 120, "frames": [{"computing": 12.5, "graphics": 3.5}]}`,
+      `{"seconds": 1, "fps": 60, "frames": [{"computing": 24.9996, "graphics": 4.2}]}`,
+    ],
+    rows: [
+      "1,25.28,27.22,1.700,1.700,1500,420,0,30,0,0",
+      "2,25.51,26.10,1.700,0.000,1500,420,0,0,0,0",
+      "3,25.81,27.97,1.700,1.700,1500,420,0,120,0,0",
+      "4,26.25,28.56,1.700,1.420,1500,420,0,60,0,0",
+    ],
+  )
+}
+
+test "one cycle more makes every frame late" with scenarios {
+  expect_trace(
+    `{}`,
+    phases: [`{"seconds": 2, "fps": 60, "frames": [{"computing": 17, "graphics": 15.000001}]}`],
+    rows: [
+      "1,25.66,30.26,4.700,4.020,1700,900,0,0,59,0",
+      "2,26.87,32.86,4.700,4.020,1700,900,0,0,60,1",
+    ],
+  )
+}
+
+test "with no headroom, a level that is just fast enough is chosen, and keeps up" with scenarios {
+  expect_trace(
+    `{"headroom_percent": 0}`,
+    phases: [`{"seconds": 2, "fps": 60, "frames": [{"computing": 25, "graphics": 7}]}`],
+    rows: [
+      "1,25.28,27.22,4.700,1.700,1500,420,0,60,0,0",
+      "2,25.79,28.33,4.700,1.700,1500,420,0,60,0,0",
+    ],
+  )
+}
+
+test "headroom is added before anything is rounded" with scenarios {
+  expect_trace(
+    `{"headroom_percent": 5}`,
+    phases: [
+      `{"seconds": 1, "fps": 60, "frames": [{"computing": 23.808, "graphics": 3.5}]}`,
+      `{"seconds": 1, "fps": 60, "frames": [{"computing": 23.81, "graphics": 3.5}]}`,
+    ],
+    rows: [
+      "1,25.22,26.70,4.700,1.302,1500,420,0,60,0,0",
+      "2,25.68,28.17,4.700,1.779,1700,420,0,60,0,0",
+    ],
+  )
+}
+
+test "a governor that is just fast enough can be recommended" with scenarios {
+  with_tool(() => {
+    governors = `{"capped": {"max_watts": 1.7}, "flat-out": {}}`
+    phase = `{"seconds": 5, "fps": 60, "frames": [{"computing": 25, "graphics": 7}]}`
+    write_file("round.json", round_study(governors, [phase]))
+    expect run_command("compare round.json") == CommandResult { stdout: round_report }
   })
 }
