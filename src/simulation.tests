@@ -95,6 +95,40 @@ test "each processor asks for the lowest level that leaves its headroom for ever
   }
 }
 
+test "at any rate, frames are on time exactly when megacycles times fps is at most the MHz" (
+  mhz: [Megahertz; 2],
+  fps: Playing,
+  nudges: [Nudge; 2],
+) {
+  work = [0, 1].map(i => near_limit(mhz[i], fps, nudges[i]))
+  phases = [Phase { seconds: 1 }, steady_second(fps, work[0], work[1])]
+  played = play(handset_with([mhz[0]], [mhz[1]]), Governor {}, phases)
+  fits = [0, 1].all(i => work[i].units * fps <= mhz[i] * 1_000_000)
+  expect played.outcome.frames.on_time == if fits { fps } else { 0 }
+}
+
+test "a load that every level can carry misses nothing, however the levels and the rate change" (
+  mhz: [Megahertz; 2],
+  rates: [Playing; 3],
+) {
+  // The chip has almost no mass, and only its top levels heat it, so it trips every few steps.
+  var handset = handset_with([mhz[0], mhz[0] + 1], [mhz[1], mhz[1] + 1])
+  handset.computing.levels[0].watts = 0
+  handset.graphics.levels[0].watts = 0
+  handset.stores["chip"].joules_per_c = 0.001
+  handset.stores["back"].joules_per_c = 1000.0
+  handset.sensors["core"] = Sensor { store: "chip", delay_ms: 0 }
+  trip = Trip { sensor: "core", trip_c: 22.0, release_c: 21.0, throttled_watts: 0 }
+
+  phases = rates.map(fps => {
+    steady_second(fps, near_limit(mhz[0], fps, 0), near_limit(mhz[1], fps, 0))
+  })
+
+  outcome = play(handset, Governor { period_ms: 10, zones: [:trip(trip)] }, phases).outcome
+  expect outcome.allowance_swings > 30
+  expect outcome.frames == Tally { on_time: rates.sum() }
+}
+
 test "charging and its heat stop when the battery is full" {
   scenario = Scenario { air_c: 20.0, phases: [Phase { seconds: 10 }], charge_watt_hours: 0.004 }
   played = run(tiny_handset(), Governor {}, scenario, :open_air)
