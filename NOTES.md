@@ -9,6 +9,11 @@
   frames. Charging only breaks ties, so a governor that charges slowly can win.
 - **Does the allowance cover leakage?** We say no. It covers the watts that are listed for each
   level. Leakage and background heat come on top, and a governor only notices them by its sensors.
+- **Is the microsecond of rounding for each frame, or for a whole backlog?** We say for each frame.
+  It's under 1/fps of a cycle, and only adds up in an unbroken backlog where the slower processor or
+  the rate keeps changing. There it can turn an exact tie into a late or dropped frame.
+- **Must a steady load be on time behind an earlier backlog?** We say no. A level that's just fast
+  enough has no time to catch up, so frames that begin behind stay late.
 
 ## Rules that must always hold
 1. A governor that breaks the case limit in any scenario, in open air or in the cover, is never
@@ -19,6 +24,7 @@
 5. Heat is neither made nor lost: what the phone gives off is in its stores, or went to the air.
 6. The contest is fair. Every governor gets the same frames, and learns a temperature only after
    its sensor's delay.
+7. A steady load that the levels in use can carry never misses a frame.
 
 ## Other rules
 - Heat moves in steps of 10 ms, so sensor delays and governor periods are multiples of 10 ms.

@@ -17,7 +17,7 @@ for each second. `timeline` draws a scenario, as in these two of the example's g
               heat     ▇▇▇▇▇▇▇▇▇▇▇▇▇▄▃▃▃▃▃▄▇▇▃▃▃▃▃▃▅▇▇▃▃▃▃▃▃▆▇▆▃▃▃▃▃▃▇▇▅▃▃▃▃▃▃▇▇▄▃▃
               case     ▂▂▃▃▄▄▅▅▆▆▇▇▇█▇▇▇▇▇▇▇▇█▇▇▇▇▇▇▇██▇▇▇▇▇▇▇██▇▇▇▇▇▇▇██▇▇▇▇▇▇▇█▇▇
 
-    smooth    on time  ████████████████████████████████████▇▇▇▆▇▆▇▇▇▇▇▇▆▆▇▇▇▆▆▆▆▆▇▇
+    smooth    on time  ████████████████████████████████████▇▇▇▆▇▆▇▇▇▇▆▆▆▆▇▇▇▆▆▆▆▆▇▇
               heat     ▅▅▅▅▅▅▅▅▅▅▅▅▅▅▅▅▅▅▅▅▅▅▅▅▅▅▄▄▄▄▄▄▄▄▄▄▄▄▄▄▄▄▄▄▄▄▄▄▄▄▄▄▄▄▄▄▄▄▄▄
               case     ▁▂▂▂▃▃▃▄▄▄▄▅▅▅▅▅▆▆▆▆▆▆▇▇▇▇▇▇▇▇▇▇▇▇▇▇▇▇▇▇▇▇▇▇▇▇▇▇▇▇▇▇▇▇▇▇▇▇▇▇
 
@@ -27,6 +27,11 @@ if output was lost.
 ## Reading the results
 - A frame is **on time** if both processors finish it before the next is due, and **late** if they
   finish it afterward. One frame can wait its turn, and is **dropped** if a newer one comes first.
+- Frames come exactly 1/fps seconds apart. One that finishes just as the next is due is on time, and
+  doesn't hold the next up. So a frame that starts as it arrives, at steady speeds, is on time
+  exactly when megacycles × fps is at most the MHz, for both processors.
+- Only a frame that waits its turn is rounded. Each processor takes it up on its next 1/fps of a
+  cycle, so its finish is rounded up by a microsecond at most.
 - **Swings** counts how often the allowance fell by 0.5 W or more and then rose by as much.
   **Ripple** is the deepest such dip in the case temperature, from 0.1 °C up.
 - A governor is **safe** if the case never passed its limit and the phone never shut down. The safe
@@ -72,10 +77,11 @@ Proved, for every run that finishes:
   has a peak above the case limit or a shutdown. If any governor is safe, one is recommended, and no
   safe one missed fewer frames. Working out those peaks is only tested.
 - A run's on time, late and dropped frames add up to exactly the frames in its scenario. Which of
-  the three a frame is, is only tested, against a model that goes a microsecond at a time.
+  the three a frame is, is only tested, against slow models and with loads that are within a cycle
+  of what a level can carry.
 - Each decision gives each part one of its listed levels. Their listed watts fit the allowance,
   unless all are at their lowest, and no part is held below its request if its next level would fit.
 
 Only tested: that heat is conserved and follows the textbook curves, leakage, the cover, sensor
-delays, the control laws, the order of sharing, oscillation, that workloads repeat exactly, and all
+delays, the control laws, headroom, the order of sharing, oscillation, that workloads repeat exactly, and all
 reading and printing. A study's ranges and names are checked when it's read.

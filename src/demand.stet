@@ -1,7 +1,6 @@
 // Remembers how fast the processors have lately needed to be. It only knows of frames that have
 // already arrived.
 import ./frames { Frame }
-import ./workload { FrameRate }
 
 // The speeds at which a frame would be just on time. They're in Hz, so that they are exact.
 pub data Need { computing: Size = 0, graphics: Size = 0 }
@@ -14,8 +13,8 @@ pub type Demand { this_second: Need = Need {}, last_second: Need = Need {} }
 
 pub fn Demand.new() -> Demand { Demand {} }
 
-pub fn Demand.observe(edit self, frame: Frame, fps: FrameRate) {
-  need = Need { computing: frame.computing * fps, graphics: frame.graphics * fps }
+pub fn Demand.observe(edit self, frame: Frame) {
+  need = Need { computing: frame.computing * frame.fps, graphics: frame.graphics * frame.fps }
   @this_second = @this_second.or_greater(need)
 }
 

@@ -1,9 +1,20 @@
-// Draws frames, and counts each one as on time, late or dropped. Times are in microseconds.
+// Draws frames, and counts each one as on time, late or dropped.
+import ./instant { Instant }
 import ./work { Speed }
 
-// The cycles that each processor has left to do. They work side by side, and the frame is shown
-// when both have finished.
-pub data Frame { computing: Size, graphics: Size, deadline: Size }
+// The cycles that each processor has to do, in 1/fps seconds. They work side by side, and the frame
+// is shown when both have finished.
+pub data Frame { computing: Size, graphics: Size, fps: Size } where fps > 0
+
+// What's left of a frame, in beats. A beat is 1/fps of a cycle, so a processor has a whole number
+// of them in each microsecond, and in each of the frame's intervals.
+data Job {
+  computing: Size,
+  graphics: Size,
+  fps: Size,
+  has_begun: Bool = false,
+  is_overdue: Bool = false,
+}
 
 pub data Tally { on_time: Size = 0, late: Size = 0, dropped: Size = 0 }
 
@@ -26,20 +37,20 @@ pub fn Tally.since(self, earlier: Tally) -> Tally {
   }
 }
 
-// How long each processor was working.
-pub data Busy { computing: Size = 0, graphics: Size = 0 }
+// For how many microseconds each processor was working.
+pub data Busy { computing: F64 = 0.0, graphics: F64 = 0.0 }
 
 // Draws one frame at a time, with room for one more to wait.
 pub type Renderer {
   pub readonly offered: Size = 0,
   pub readonly tally: Tally = Tally {},
-  drawing: Frame? = none,
-  waiting: Frame? = none,
+  drawing: Job? = none,
+  waiting: Job? = none,
 }
   // Every frame has been counted exactly once, or is still here.
   claim @offered == @tally.on_time + @tally.late + @tally.dropped + held(@drawing) + held(@waiting)
 
-fn held(slot: Frame?) -> Int {
+fn held(slot: Job?) -> Int {
   if slot is none { 0 } else { 1 }
 }
 
@@ -55,32 +66,66 @@ pub fn Renderer.offer(edit self, frame: Frame) {
   claim @tally.on_time == old @tally.on_time and @tally.late == old @tally.late
 
   @offered += 1
+  fps = frame.fps
+  job = Job { computing: frame.computing * fps, graphics: frame.graphics * fps, fps }
   if @drawing is none {
-    @drawing = frame
-  } else if replace(edit @waiting, frame) is not none {
+    @drawing = job
+  } else if replace(edit @waiting, job) is not none {
     @tally.dropped += 1
   }
 }
 
-// Works from `start` to `end` with the processors at these speeds.
-pub fn Renderer.draw(edit self, start: Size, end: Size, computing: Speed, graphics: Speed) -> Busy {
-  require start <= end
+// Works from `start` to `end` with the processors at these speeds, which hold for the whole step.
+pub fn Renderer.draw(
+  edit self,
+  start: Instant,
+  end: Instant,
+  computing: Speed,
+  graphics: Speed,
+) -> Busy {
+  require not end.is_before(start)
   claim @offered == old @offered and @tally.dropped == old @tally.dropped
 
   var now = start, busy = Busy {}
-  while edit @drawing is some(frame) {
-    computing_micros = work.spend(edit frame.computing, computing, end - now)
-    graphics_micros = work.spend(edit frame.graphics, graphics, end - now)
-    busy.computing += computing_micros
-    busy.graphics += graphics_micros
-    now += max(computing_micros, graphics_micros)
-    if frame.computing > 0 or frame.graphics > 0 { break }
+  while edit @drawing is some(job) {
+    // A job that has begun carries on with the beat that's under way. A new one waits for the next
+    // beat, which is the only rounding in a frame's timing.
+    rounding: Round = if replace(edit job.has_begun, true) { :floor } else { :ceiling }
+    computing_stop = work_off(edit job.computing, computing, job.fps, now, end, rounding)
+    graphics_stop = work_off(edit job.graphics, graphics, job.fps, now, end, rounding)
+    busy.computing += computing_stop.micros() - now.micros()
+    busy.graphics += graphics_stop.micros() - now.micros()
+    if job.computing > 0 or job.graphics > 0 { break }
 
-    if now <= frame.deadline { @tally.on_time += 1 } else { @tally.late += 1 }
+    if job.is_overdue { @tally.late += 1 } else { @tally.on_time += 1 }
     @drawing = @waiting.take()
+    now = if computing_stop.is_before(graphics_stop) { graphics_stop } else { computing_stop }
   }
 
   busy
+}
+
+// Does as many of the beats that are `left` as fit, and returns when the processor stopped.
+fn work_off(
+  edit left: Size,
+  speed: Speed,
+  fps: Size,
+  start: Instant,
+  end: Instant,
+  start_rounding: Round,
+) -> Instant {
+  if left == 0 { return start }
+  finish = start.beats(speed, fps, start_rounding) + left
+  left = max(finish - end.beats(speed, fps, :floor), 0)
+  if left > 0 { end } else { Instant(finish, speed * fps) }
+}
+
+// Call this when the next frame is due. Those that haven't been shown can no longer be on time.
+pub fn Renderer.pass_deadline(edit self) {
+  claim @offered == old @offered and @tally == old @tally
+
+  if edit @drawing is some(job) { job.is_overdue = true }
+  if edit @waiting is some(job) { job.is_overdue = true }
 }
 
 // Drops the frames that haven't been shown, as when the run ends or the phone shuts down.

@@ -1,9 +1,10 @@
 // Offers a frame every 10 µs, to processors that do one cycle in each.
 fn tally_of(cycles: [(Size, Size)]) -> Tally {
   var renderer = Renderer()
-  for i, (computing, graphics) in cycles {
-    renderer.offer(Frame { computing, graphics, deadline: 10 * i + 10 })
-    _ = renderer.draw(10 * i, 10 * i + 10, 1, 1)
+  for (computing, graphics) in cycles {
+    renderer.offer(Frame { computing, graphics, fps: 100_000 })
+    _ = renderer.draw(Instant(0, 1), Instant(10, 1), 1, 1)
+    renderer.pass_deadline()
   }
 
   renderer.abandon()
@@ -27,35 +28,53 @@ test "frames that are unfinished at the end are dropped" {
   expect tally_of([(99, 1), (1, 1)]) == Tally { dropped: 2 }
 }
 
-type Cycles = Int where 1 <= it <= 40
+type Cycles = Int where 0 <= it <= 40
 type Slow = Int where 0 <= it <= 4
-data Interval { computing: Cycles, graphics: Cycles, computing_speed: Slow, graphics_speed: Slow }
+type Rate = Int where 1 <= it <= 3
+type Slice = Int where 0 <= it <= 720
 
-test "matches a model that goes a microsecond at a time" (intervals: List<Interval>) {
-  var renderer = Renderer(), queue = List<Frame>(), expected = Tally {}
-  for i, interval in intervals {
-    (start, end) = (10 * i, 10 * i + 10)
-    frame = Frame { computing: interval.computing, graphics: interval.graphics, deadline: end }
+// A step of 10 µs, which begins with a new frame and is drawn in two parts.
+data Interval { cycles: [Cycles; 2], fps: Rate, speeds: [Slow; 2], pause: Slice }
+data Queued { beats: [Int; 2], fps: Rate, deadline: Int }
+
+// At these speeds and rates, every beat begins and ends on a slice.
+test "matches a model that goes in slices of 1/72 µs" (intervals: List<Interval>) {
+  var renderer = Renderer(), queue = List<Queued>(), expected = Tally {}
+  for i, Interval { cycles, fps, speeds, pause } in intervals {
+    (start, end) = (720 * i, 720 * i + 720)
     if queue.size == 2 {
       _ = queue.pop()
       expected.dropped += 1
     }
 
-    queue.push(frame)
-    var busy = Busy {}
-    for now in start..end {
+    queue.push(Queued { beats: [cycles[0] * fps, cycles[1] * fps], fps, deadline: end })
+    var slices_busy = [0, 0], is_in_beat = [false, false]
+    for now in start..=end {
+      while queue.first() is some(shown) and shown.beats == [0, 0] {
+        if now <= shown.deadline { expected.on_time += 1 } else { expected.late += 1 }
+        _ = queue.remove(0)
+      }
+
+      if now == end { break }
       edit first = queue.first() else break
-      if first.computing > 0 { busy.computing += 1 }
-      if first.graphics > 0 { busy.graphics += 1 }
-      first.computing = max(first.computing - interval.computing_speed, 0)
-      first.graphics = max(first.graphics - interval.graphics_speed, 0)
-      if first.computing + first.graphics > 0 { continue }
-      if now < first.deadline { expected.on_time += 1 } else { expected.late += 1 }
-      _ = queue.remove(0)
+      for part, speed in speeds {
+        if first.beats[part] == 0 { continue }
+        slices_busy[part] += 1
+        if speed == 0 { continue }
+        beat = 72 / (speed * first.fps)
+        if now % beat == 0 { is_in_beat[part] = true }
+        if (now + 1) % beat == 0 and replace(edit is_in_beat[part], false) {
+          first.beats[part] -= 1
+        }
+      }
     }
 
-    renderer.offer(frame)
-    expect renderer.draw(start, end, interval.computing_speed, interval.graphics_speed) == busy
+    renderer.offer(Frame { computing: cycles[0], graphics: cycles[1], fps })
+    before = renderer.draw(Instant(0, 1), Instant(pause, 72), speeds[0], speeds[1])
+    after = renderer.draw(Instant(pause, 72), Instant(10, 1), speeds[0], speeds[1])
+    renderer.pass_deadline()
+    expect (before.computing + after.computing).is_near(F64(slices_busy[0]) / 72.0, 1e-9)
+    expect (before.graphics + after.graphics).is_near(F64(slices_busy[1]) / 72.0, 1e-9)
     expect renderer.tally == expected
   }
 }

@@ -1,17 +1,20 @@
 // Runs one governor through one scenario, a step of heat at a time.
+import arrays
 import json { Json }
 import ./body { Body, Enclosure }
 import ./demand { Demand }
-import ./frames { Busy, Renderer, Tally }
+import ./frames { Busy, Frame, Renderer, Tally }
 import ./governor { Decision, Governor, Observation, Regulator }
 import ./handset { Celsius, Handset, Role }
 import ./heat { step_ms, steps_per_second }
+import ./instant { Instant }
 import ./sensor { Probe }
 import ./swings { Swings }
 import ./work { Speed, micros_per_second }
-import ./workload { Arrival, Phase, Playback }
+import ./workload { Phase, Playback }
 
 const step_micros = step_ms * 1000
+const ticks_per_frame = micros_per_second  // A tick is 1/fps µs, so a step is whole ticks too.
 const charge_per_milliwatt_hour = 3600 * micros_per_second  // Charge is counted in mW times µs.
 const least_swing_milliwatts = 500.0
 const least_ripple_c = 0.1
@@ -84,7 +87,7 @@ type Phone {
   handset: read Handset,
   body: Body,
   regulator: Regulator,
-  period_micros: Size,
+  period_steps: Size,
   sensors: List<ZoneSensor>,
   decision: Decision?,  // This is none once the phone has shut down.
   renderer: Renderer,
@@ -93,7 +96,8 @@ type Phone {
   peak_case_c: F64,  // so far in this second
   allowance_swings: Swings,
   case_swings: Swings,
-  now: Size = 0,         // in microseconds
+  steps_done: Size = 0,
+  ticks_done: Size = 0,  // so far in this step
   busy: Busy = Busy {},  // so far in this step
   sums: Sums = Sums {},  // so far in this second
 }
@@ -115,7 +119,7 @@ fn Phone.new(
     handset,
     body: Body(handset, enclosure, scenario.air_c),
     regulator: Regulator(governor, handset),
-    period_micros: governor.period_ms * 1000,
+    period_steps: governor.period_ms / step_ms,
     sensors,
     decision: Decision { milliwatts: 0, levels: [0, 0, 0] },  // The first step replaces this.
     renderer: Renderer(),
@@ -127,20 +131,19 @@ fn Phone.new(
   }
 }
 
-fn Phone.play_second(edit self, arrivals: [Arrival], is_last: Bool) -> Second {
+fn Phone.play_second(edit self, arrivals: [Frame], is_last: Bool) -> Second {
   claim @renderer.offered == old @renderer.offered + arrivals.size
   claim if is_last { @renderer.has_counted_all() }
 
-  end = @now + micros_per_second
   counted_before = @renderer.tally
   @peak_case_c = @body.case_celsius()
-  for arrival in arrivals {
-    @advance_to(arrival.at)
-    @demand.observe(arrival.frame, fps: arrivals.size)
-    @renderer.offer(arrival.frame)
+  if arrivals.is_empty() { @advance_one_frame(fps: 1) }
+  for frame in arrivals {
+    @demand.observe(frame)
+    @renderer.offer(frame)
+    @advance_one_frame(frame.fps)
   }
 
-  @advance_to(end)
   @demand.end_second()
   if is_last or @decision is none { @renderer.abandon() }
 
@@ -157,20 +160,26 @@ fn Phone.play_second(edit self, arrivals: [Arrival], is_last: Bool) -> Second {
 }
 
 // Frames arrive between the steps' boundaries, so this may stop partway through a step.
-fn Phone.advance_to(edit self, time: Size) {
+fn Phone.advance_one_frame(edit self, fps: Size) {
   claim @renderer.offered == old @renderer.offered
 
-  while @now < time {
-    if @now % step_micros == 0 { @start_step() }
-    step_end = (@now / step_micros + 1) * step_micros
-    @draw_until(min(time, step_end))
-    if @now == step_end { @finish_step() }
+  step_ticks = step_micros * fps
+  var until_due = ticks_per_frame
+  while until_due > 0 {
+    if @ticks_done == 0 { @start_step() }
+    ticks = min(until_due, step_ticks - @ticks_done)
+    @draw(Instant(@ticks_done, fps), Instant(@ticks_done + ticks, fps))
+    until_due -= ticks
+    @ticks_done += ticks
+    if @ticks_done == step_ticks { @finish_step() }
   }
+
+  @renderer.pass_deadline()
 }
 
 fn Phone.start_step(edit self) {
   for edit sensor in @sensors { sensor.probe.record(@body.celsius(sensor.store)) }
-  if @decision is none or @now % @period_micros != 0 { return }
+  if @decision is none or @steps_done % @period_steps != 0 { return }
 
   seen = Observation {
     readings: @sensors.map(sensor => sensor.probe.reading()),
@@ -181,22 +190,22 @@ fn Phone.start_step(edit self) {
   @decision = @regulator.decide(@handset, seen)
 }
 
-fn Phone.draw_until(edit self, end: Size) {
+fn Phone.draw(edit self, start: Instant, end: Instant) {
   if @decision is some(decision) {
     computing = decision.speed(@handset, :computing)
-    busy = @renderer.draw(@now, end, computing, decision.speed(@handset, :graphics))
+    busy = @renderer.draw(start, end, computing, decision.speed(@handset, :graphics))
     @busy.computing += busy.computing
     @busy.graphics += busy.graphics
   }
-
-  @now = end
 }
 
 fn Phone.finish_step(edit self) {
+  @steps_done += 1
+  @ticks_done = 0
   if @decision is some(decision) {
     charging = work.spend(edit @battery_room, decision.speed(@handset, :charging), step_micros)
     busy = replace(edit @busy, Busy {})
-    shares = [share_of_step(busy.computing), share_of_step(busy.graphics), share_of_step(charging)]
+    shares = arrays.map([busy.computing, busy.graphics, F64(charging)], share_of_step)
     @sums.heat_watts += @body.step(decision.levels, shares)
     @sums.allowance_watts += F64(decision.milliwatts) / 1000.0
     @allowance_swings.add(F64(decision.milliwatts))
@@ -212,4 +221,4 @@ fn Phone.finish_step(edit self) {
   if @body.hottest_celsius() >= @handset.shutdown_c { @decision = none }
 }
 
-fn share_of_step(micros: Size) -> F64 { F64(micros) / F64(step_micros) }
+fn share_of_step(micros: F64) -> F64 { micros / F64(step_micros) }

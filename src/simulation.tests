@@ -129,6 +129,72 @@ test "a load that every level can carry misses nothing, however the levels and t
   expect outcome.frames == Tally { on_time: rates.sum() }
 }
 
+test "a light frame can make up exactly the time that a heavy one lost, however often" {
+  frames: List<FrameWork> = [
+    FrameWork { computing: 1, graphics: 20 },
+    FrameWork { computing: 1, graphics: 10 },
+  ]
+  played = play(handset_with([1000], [900]), Governor {}, [Phase { seconds: 10, fps: 60, frames }])
+  expect played.outcome.frames == Tally { on_time: 300, late: 300 }
+}
+
+test "a long frame ends exactly when it should, whatever rates it outlasts" {
+  light = FrameWork { computing: 1, graphics: 0, count: 59 }
+  heavy = FrameWork { computing: 2050, graphics: 0 }  // This takes 1/60 + 2 + 1/30 seconds.
+  phases = [
+    Phase { seconds: 1, fps: 60, frames: [light, heavy] },
+    Phase { seconds: 1 },
+    steady_second(7, 1, 0),
+    steady_second(30, 1, 0),
+  ]
+
+  // It ends just as the second frame at 30 fps arrives, so the first is drawn and not dropped.
+  played = play(handset_with([1000], [1000]), Governor {}, phases)
+  expect played.seconds[3].frames == Tally { on_time: 29, late: 2, dropped: 1 }
+}
+
+type RoundRate = Int where it is 1 | 7 | 24 | 30 | 60 | 120
+type RoundLoad = Int where 0 <= it <= 12
+
+test "a backlog on one processor keeps exact time across a change of rate" (
+  rates: [RoundRate; 2],
+  loads: [RoundLoad; 3],
+  is_on_graphics: Bool,
+) {
+  megacycles = loads.map(load => Megacycles.units(load * 5_000_000))
+  frames = megacycles.map(each => if is_on_graphics {
+    FrameWork { computing: 0, graphics: each }
+  } else {
+    FrameWork { computing: each, graphics: 0 }
+  })
+
+  // The model's clock counts 840ths of a cycle at 900 MHz. Each of the rates divides 840.
+  var expected = Tally {}, now = 0, free_at = 0, unshown = List<(Int, Int)>()
+  for fps in rates {
+    for i in 0..fps {
+      due = now + 840 * 900_000_000 / fps
+      if unshown.is_empty() { free_at = now }
+      if unshown.size == 2 {
+        _ = unshown.pop()
+        expected.dropped += 1
+      }
+
+      unshown.push((840 * megacycles[i % 3].units, due))
+      while unshown.first() is some((duration, deadline)) and free_at + duration <= due {
+        free_at += duration
+        if free_at <= deadline { expected.on_time += 1 } else { expected.late += 1 }
+        _ = unshown.remove(0)
+      }
+
+      now = due
+    }
+  }
+
+  expected.dropped += unshown.size
+  phases = rates.map(fps => Phase { seconds: 1, fps, frames })
+  expect play(handset_with([900], [900]), Governor {}, phases).outcome.frames == expected
+}
+
 test "charging and its heat stop when the battery is full" {
   scenario = Scenario { air_c: 20.0, phases: [Phase { seconds: 10 }], charge_watt_hours: 0.004 }
   played = run(tiny_handset(), Governor {}, scenario, :open_air)

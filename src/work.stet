@@ -1,5 +1,4 @@
-// Work that a part does at a steady speed. It's counted in whole numbers, so that whether a frame
-// meets its deadline never depends on rounding.
+// Work that a part does at a steady speed. It's counted in whole numbers, so none is lost.
 
 pub const micros_per_second = 1_000_000
 
@@ -7,6 +6,7 @@ pub const micros_per_second = 1_000_000
 pub type Speed = Int where 0 <= it <= 1_000_000, "must be 0 to 1000000"
 
 // Does as much of the work that's `left` as fits in `micros`, and returns how long that took.
+// That is rounded up to a microsecond, which suits the charger but is too coarse for frames.
 pub fn spend(edit left: Size, speed: Speed, micros: Size) -> Size {
   claim result <= micros
   claim left == max(old left - speed * micros, 0)

@@ -2,7 +2,6 @@
 import json { Json }
 import random
 import ./frames { Frame }
-import ./work { micros_per_second }
 
 pub type Megacycles = Decimal(6) where 0 <= it <= 100_000  // Its units are cycles.
 pub type Percent = Int where 0 <= it <= 100
@@ -23,16 +22,9 @@ pub data Phase {
 
 pub Phase is Json
 
-pub data Arrival { at: Size, frame: Frame }
-
-// Gives the frames that arrive in each second. It knows nothing of the phone, so every governor
-// gets the same ones.
-pub type Playback {
-  phases: List<Phase>,
-  rng: random.Rng,
-  second: Size = 0,
-  place: Place = Place {},
-}
+// Gives the frames that arrive in each second, evenly spaced from its start. It knows nothing of
+// the phone, so every governor gets the same ones.
+pub type Playback { phases: List<Phase>, rng: random.Rng, place: Place = Place {} }
   claim @place.phase <= @phases.size
   claim if @place.phase < @phases.size { @place.seconds_done < @phases[@place.phase].seconds }
 
@@ -54,25 +46,21 @@ pub fn Playback.new(phases: [Phase], seed: u64) -> Playback {
 pub fn Playback.is_over(self) -> Bool { @place.phase == @phases.size }
 
 pub Playback is Iterator {
-  fn next(edit self) -> List<Arrival>? {
+  fn next(edit self) -> List<Frame>? {
     claim (result is none) == (old self).is_over()
     claim if result is some(given) { @frames_left() == (old self).frames_left() - given.size }
 
     phase = try @phases.get(@place.phase)
-    start = @second * micros_per_second
-    var arrivals = List<Arrival>()
-    for i in 0..phase.fps {
+    var arrivals = List<Frame>()
+    for _ in 0..phase.fps {
       entry = @place.next_entry(phase.frames)
-      frame = Frame {
+      arrivals.push(Frame {
         computing: jittered(entry.computing, phase.jitter_percent, edit @rng),
         graphics: jittered(entry.graphics, phase.jitter_percent, edit @rng),
-        deadline: start + (i + 1) * micros_per_second / phase.fps,
-      }
-
-      arrivals.push(Arrival { at: start + i * micros_per_second / phase.fps, frame })
+        fps: phase.fps,
+      })
     }
 
-    @second += 1
     @place.seconds_done += 1
     if @place.seconds_done == phase.seconds { @place = Place { phase: @place.phase + 1 } }
     arrivals

@@ -1,5 +1,5 @@
-fn played(phases: [Phase], seed: u64 = 1) -> List<Arrival> {
-  var arrivals = List<Arrival>()
+fn played(phases: [Phase], seed: u64 = 1) -> List<Frame> {
+  var arrivals = List<Frame>()
   for second in Playback(phases, seed) { arrivals.extend(second) }
   arrivals
 }
@@ -10,30 +10,21 @@ test "a pattern repeats across seconds, and starts afresh in each phase" {
     FrameWork { computing: 2, graphics: 0 },
   ]
   arrivals = played([Phase { seconds: 2, fps: 3, frames }, Phase { seconds: 1, fps: 4, frames }])
-  expect arrivals.map(arrival => arrival.frame.computing / 1_000_000)
-    == [1, 1, 1, 2, 1, 1, 1, 1, 1, 2]
+  expect arrivals.map(frame => frame.computing / 1_000_000) == [1, 1, 1, 2, 1, 1, 1, 1, 1, 2]
 }
 
-test "each frame is due when the next arrives, and the last when its phase ends" (fps: FrameRate) {
+test "each second of a phase has its rate of frames, and a rest has none" (fps: FrameRate) {
   if fps == 0 { return }
   game = Phase { seconds: 2, fps, frames: [FrameWork { computing: 1, graphics: 1 }] }
-  var now = 3_000_000
-  arrivals = played([Phase { seconds: 3 }, game])
-  for arrival in arrivals {
-    expect arrival.at == now
-    expect (arrival.frame.deadline - now - 1_000_000 / fps) is 0 | 1
-    now = arrival.frame.deadline
-  }
-
-  expect arrivals.size == 2 * fps and now == 5_000_000
+  expect Playback([Phase { seconds: 3 }, game], 1).map(second => second.size) == [0, 0, 0, fps, fps]
 }
 
 test "jitter fills its range, and only the seed changes it" {
   frames: List<FrameWork> = [FrameWork { computing: 0.00001, graphics: 0.0001 }]
   phases = [Phase { seconds: 1, fps: 1000, frames, jitter_percent: 20 }]
   arrivals = played(phases)
-  computing = arrivals.map(arrival => arrival.frame.computing)
-  graphics = arrivals.map(arrival => arrival.frame.graphics)
+  computing = arrivals.map(frame => frame.computing)
+  graphics = arrivals.map(frame => frame.graphics)
   expect computing.min() == 8 and computing.max() == 12
   expect graphics.min() == 80 and graphics.max() == 120
   expect played(phases) == arrivals
