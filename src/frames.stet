@@ -86,8 +86,37 @@ pub fn Renderer.draw(
   require not end.is_before(start)
   claim @offered == old @offered and @tally.dropped == old @tally.dropped
 
+  // A frame with none behind it gets exactly the processors' speed, between any two ticks of 1/fps
+  // µs. It's shown as soon as that's enough, and is on time unless it was overdue.
+  spec is_alone = (old @waiting) is none
+    and (old @drawing)?.fps == start.per_micro
+    and end.per_micro == start.per_micro
+  spec ticks = end.count - start.count
+  claim if is_alone and old @drawing is some(job) {
+    if job.computing <= computing * ticks and job.graphics <= graphics * ticks {
+      @drawing is none and @tally.on_time == old @tally.on_time + if job.is_overdue { 0 } else { 1 }
+    } else {
+      @drawing == Job {
+        ..job,
+        computing: max(job.computing - computing * ticks, 0),
+        graphics: max(job.graphics - graphics * ticks, 0),
+        has_begun: true,
+      }
+    }
+  }
+
   var now = start, busy = Busy {}
   while edit @drawing is some(job) {
+    invariant if is_alone and old @drawing is some(first) {
+      if @drawing is none {
+        first.computing <= computing * ticks
+          and first.graphics <= graphics * ticks
+          and @tally.on_time == old @tally.on_time + if first.is_overdue { 0 } else { 1 }
+      } else {
+        identical(self, old self) and identical(now, start)
+      }
+    }
+
     // A job that has begun carries on with the beat that's under way. A new one waits for the next
     // beat, which is the only rounding in a frame's timing.
     rounding: Round = if replace(edit job.has_begun, true) { :floor } else { :ceiling }

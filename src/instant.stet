@@ -1,7 +1,7 @@
 // A time within a step of heat, as an exact fraction of microseconds since the step began.
 import ./work { Speed }
 
-pub type Instant { count: Size, per_micro: Size } where per_micro > 0
+pub type Instant { pub readonly count: Size, pub readonly per_micro: Size } where per_micro > 0
 
 pub fn Instant.new(count: Size, per_micro: Size) -> Instant {
   require per_micro > 0
