@@ -1,5 +1,4 @@
 // Runs one governor through one scenario, a step of heat at a time.
-import arrays
 import json { Json }
 import ./body { Body, Enclosure }
 import ./demand { Demand }
@@ -205,7 +204,11 @@ fn Phone.finish_step(edit self) {
   if @decision is some(decision) {
     charging = work.spend(edit @battery_room, decision.speed(@handset, :charging), step_micros)
     busy = replace(edit @busy, Busy {})
-    shares = arrays.map([busy.computing, busy.graphics, F64(charging)], share_of_step)
+    shares = [
+      share_of_step(busy.computing),
+      share_of_step(busy.graphics),
+      share_of_step(F64(charging)),
+    ]
     @sums.heat_watts += @body.step(decision.levels, shares)
     @sums.allowance_watts += F64(decision.milliwatts) / 1000.0
     @allowance_swings.add(F64(decision.milliwatts))
