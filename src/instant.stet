@@ -17,6 +17,9 @@ pub fn Instant.is_before(self, other: Instant) -> Bool {
 
 // How many times 1/fps of a cycle has gone by since the step began, at this many MHz.
 pub fn Instant.beats(self, speed: Speed, fps: Size, rounding: Round) -> Size {
-  if @per_micro == fps { return @count * speed }  // This is the usual case, and saves a division.
+  // These are the usual cases, and save a division.
+  if @per_micro == fps { return @count * speed }
+  if @per_micro == speed * fps { return @count }
+
   @count.mul_div(speed * fps, @per_micro, rounding) else panic("a step is short")
 }
