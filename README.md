@@ -77,13 +77,13 @@ Proved, for every run that finishes:
   has a peak above the case limit or a shutdown. If any governor is safe, one is recommended, and no
   safe one missed fewer frames. Working out those peaks is only tested.
 - A run's on time, late and dropped frames add up to exactly the frames in its scenario.
-- Within a step of heat, a frame with none behind it gets exactly the processors' speed, and is shown
-  as soon as that's enough, until the rate changes. The clock that joins the steps and sets the
-  deadlines, and so which of the three a frame is, is only tested: against slow models, and with
-  loads that are within a cycle of what a level can carry.
+- Within a step of heat in its own phase, a frame with none behind it gets exactly the processors'
+  speed, and is shown as soon as that's enough. The clock that joins the steps and sets deadlines is
+  only tested, and so is whether a frame ends up on time, late or dropped. The tests use slow
+  models, and loads that are within a cycle of what a level can carry.
 - Each decision gives each part one of its listed levels. Their listed watts fit the allowance,
   unless all are at their lowest, and no part is held below its request if its next level would fit.
 
 Only tested: that heat is conserved and follows the textbook curves, leakage, the cover, sensor
-delays, the control laws, headroom, the order of sharing, oscillation, that workloads repeat exactly, and all
-reading and printing. A study's ranges and names are checked when it's read.
+delays, the control laws, headroom, the order of sharing, oscillation, that workloads repeat
+exactly, and all reading and printing. A study's ranges and names are checked when it's read.
