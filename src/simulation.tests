@@ -1,8 +1,8 @@
 import ./fixtures { tiny_handset }
-import ./handset { Level, float_watts }
+import ./handset { Level, Store, float_watts }
 import ./sensor { Sensor }
 import ./workload { FrameRate, FrameWork, Megacycles, Percent }
-import ./zone { Trip }
+import ./zone { Pi, Ramp, Trip, Zone }
 
 // Ten frames a second. At their top levels, computing is busy half the time and graphics a quarter.
 fn game(seconds: Int) -> Scenario {
@@ -54,6 +54,15 @@ test "a level that leaves just enough headroom is the one that's asked for" {
   expect speeds_asked_for(0, 25.000001) == [1700, 420, 0]
   expect speeds_asked_for(5, 23.808) == [1500, 420, 0]
   expect speeds_asked_for(5, 23.81) == [1700, 420, 0]
+}
+
+test "headroom forgets a heavy frame at the end of the next second, even in a rest" {
+  light = steady_second(10, 1, 1)
+  quiet = each(light, Phase { seconds: 1 })
+  phases = [light, steady_second(10, 15, 7.5), quiet, quiet]
+  played = play(tiny_handset(), Governor { headroom_percent: 0 }, phases)
+  expect played.seconds.filter_map(second => second.speeds)
+    == [[100, 50, 0], [200, 100, 0], [200, 100, 0], [100, 50, 0]]
 }
 
 type Playing = FrameRate where it > 0
@@ -216,6 +225,68 @@ test "a sensor's delay puts throttling off by just that long, and the case gets 
   expect delayed.outcome.peak_case_c > prompt.outcome.peak_case_c + 1.0
 }
 
+test "a zone winds down by the second, however often its governor decides" {
+  var handset = tiny_handset()
+  handset.stores["back"].joules_per_c = 1000.0  // The sensor reads 20 °C throughout.
+  period_ms = each(10, 100, 250, 1000)
+  period = F64(period_ms) / 1000.0
+
+  // Both lose 1 W a second, from 6 W. A ramp's first decision already counts a period.
+  ramp = Ramp { sensor: "skin", trip_c: 10.0, release_c: 5.0, watts_per_second: 1.0 }
+  pi = Pi {
+    sensor: "skin",
+    target_c: 10.0,
+    base_watts: 6,
+    watts_per_c: 0.0,
+    watts_per_c_second: 0.1,
+  }
+
+  (zone, first_watts) =
+    each((Zone.ramp(ramp), 5.5 - period / 2.0), (Zone.pi(pi), 5.5 + period / 2.0))
+  played = play(handset, Governor { period_ms, zones: [zone] }, [Phase { seconds: 3 }])
+  for i, second in played.seconds {
+    expect second.allowance_watts.is_near(first_watts - F64(i), 1e-9)
+  }
+}
+
+test "every governor, in either enclosure, draws the frames that the scenario's seed chooses" (
+  seed: u64,
+  enclosure: Enclosure,
+  is_capped: Bool,
+) {
+  frames: List<FrameWork> = [FrameWork { computing: 5, graphics: 2 }]
+  phases: Phases = [Phase { seconds: 2, fps: 10, frames, jitter_percent: 50 }]
+  governor = if is_capped { Governor { max_watts: 0 } } else { Governor {} }
+  played = run(tiny_handset(), governor, Scenario { air_c: 20.0, phases, seed }, enclosure)
+
+  // The heat shows how many cycles were done. These are a level's watts over its MHz.
+  (computing, graphics) = if is_capped { (0.005, 0.01) } else { (0.01, 0.03) }
+  for i, arrivals in Playback(phases, seed).list() {
+    microjoules = arrivals.sum(frame => {
+      F64(frame.computing) * computing + F64(frame.graphics) * graphics
+    })
+
+    expect played.seconds[i].heat_watts.is_near(0.5 + microjoules / 1e6, 1e-9)
+  }
+}
+
+test "each part heats its own store, and no other" {
+  // These stores are joined to nothing, so each keeps all that it's given.
+  (watched, joules) =
+    each((Role.computing, 2.0 / 2.0), (Role.graphics, 3.0 / 4.0), (Role.charging, 1.0))
+  var handset = tiny_handset()
+  for role in Role.all {
+    handset.stores[role.name] = Store { joules_per_c: 1.0, is_case: role == watched }
+  }
+
+  handset.stores["back"].is_case = false
+  handset.computing.store = "computing"
+  handset.graphics.store = "graphics"
+  handset.charging.store = "charging"
+  played = run(handset, Governor {}, Scenario { ..game(1), charge_watt_hours: 1 }, :open_air)
+  expect played.seconds[0].case_c.is_near(20.0 + joules, 1e-9)
+}
+
 test "bursts between two trip points oscillate, and a steady cap doesn't" {
   trip = Trip { sensor: "skin", trip_c: 28.0, release_c: 26.5, throttled_watts: 0 }
   bursts = run(tiny_handset(), Governor { zones: [:trip(trip)] }, game(200), :open_air)
@@ -246,6 +317,27 @@ test "a runaway of leakage shuts the phone down, and its other frames are droppe
   expect played.outcome.frames.total() == 600
   last = played.seconds[59]
   expect last.speeds is none and last.heat_watts == 0.0 and last.frames == Tally { dropped: 10 }
+}
+
+test "the hottest store shuts the phone down for good, though the case is cool" {
+  var handset = tiny_handset()
+  handset.stores["back"].joules_per_c = 1000.0
+  handset.shutdown_c = 23.0
+  played = run(handset, Governor {}, game(20), :open_air)
+  expect played.outcome.has_shut_down and played.outcome.peak_case_c < 20.1
+
+  // The chip is on its way up by 3.5 °C, with a time constant of a second.
+  expect played.seconds.find_where(second => second.speeds is none) == 1
+  expect played.seconds[2..].all(second => second.speeds is none and second.heat_watts == 0.0)
+  expect played.seconds[19].hottest_c < 20.1
+}
+
+test "a store that just reaches shutdown_c shuts the phone down" {
+  var handset = tiny_handset()
+  handset.stores["back"].background_watts = 0
+  (shutdown_c, has_shut_down) = each((20.0, true), (20.000001, false))
+  handset.shutdown_c = shutdown_c
+  expect play(handset, Governor {}, [Phase { seconds: 1 }]).outcome.has_shut_down == has_shut_down
 }
 
 type Brief = Int where 1 <= it <= 3
