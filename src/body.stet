@@ -8,15 +8,48 @@ pub table Enclosure | label: Str {
 }
 
 pub type Body {
-  handset: read Handset,
+  pub readonly handset: read Handset,
   network: Network,  // This has the handset's stores in order, and then any panels of the cover.
   part_stores: List<Size>,
   case_stores: List<Size>,
   background_watts: List<F64>,
   watts: List<F64>,  // This is working space for a step.
 }
+  claim lists_case_stores(@case_stores, @handset) and @case_stores.size > 0
+
+// The positions are those of the stores that have `is_case`, with none left out.
+spec fn lists_case_stores(listed: [Size], handset: Handset) -> Bool {
+  (every i in listed {
+    i < handset.stores.size and handset.stores.values()[i].is_case
+  })
+    and every i, store in handset.stores.values() {
+      if store.is_case { listed.has(i) }
+    }
+}
+
+// The temperatures at the start and after each step, in the order of the network.
+pub spec fn Body.history(self) -> [List<F64>] {
+  claim result.size > 0 and identical(result[result.size - 1], @temperatures())
+
+  @network.history
+}
+
+pub spec fn Body.temperatures(self) -> [F64] { @network.temperatures() }
+
+// No store of the case is above the limit. A NaN is never within a limit.
+pub spec fn is_case_within(handset: Handset, temperatures: [F64], limit: F64) -> Bool {
+  every i, store in handset.stores.values() {
+    if store.is_case { i < temperatures.size and temperatures[i] <= limit }
+  }
+}
+
+pub spec fn stays_within(handset: Handset, history: [List<F64>], limit: F64) -> Bool {
+  every temperatures in history { is_case_within(handset, temperatures, limit) }
+}
 
 pub fn Body.new(handset: Handset, enclosure: Enclosure, air_celsius: Celsius) -> Body {
+  claim identical(result.handset, handset) and result.history().size == 1
+
   var stores = handset.stores.map((_, store) => {
     heat.Store { capacity: store.joules_per_c, to_air: store.air_watts_per_c }
   })
@@ -54,8 +87,24 @@ pub fn Body.celsius(self, store: Size) -> F64 { @network.celsius(store) }
 
 // The case is as hot as its hottest store.
 pub fn Body.case_celsius(self) -> F64 {
+  claim every limit: F64 {
+    (result <= limit) == is_case_within(@handset, @temperatures(), limit)
+  }
+
   var hottest = -F64.infinity()
-  for store in @case_stores { hottest = max(hottest, @celsius(store)) }
+  for at, store in @case_stores {
+    invariant every done in @case_stores[..at] { done < @temperatures().size }
+    invariant if at == 0 {
+      hottest == -F64.infinity()
+    } else {
+      every limit: F64 {
+        (hottest <= limit) == every done in @case_stores[..at] { @temperatures()[done] <= limit }
+      }
+    }
+
+    hottest = max(hottest, @celsius(store))
+  }
+
   hottest
 }
 
@@ -68,6 +117,8 @@ pub fn Body.hottest_celsius(self) -> F64 {
 // Moves on by one step, with each part at a level and busy for a share of the time. Returns the
 // watts that the whole phone gave off.
 pub fn Body.step(edit self, levels: [Size], busy_shares: [F64]) -> F64 {
+  claim identical(@history(), (old self).history() + [@temperatures()])
+
   for store, watts in @background_watts { @watts[store] = watts }
   for i, role in Role.all {
     store = @part_stores[i]
@@ -80,6 +131,8 @@ pub fn Body.step(edit self, levels: [Size], busy_shares: [F64]) -> F64 {
 
 // Moves on by one step with the phone turned off. The case can still warm from inside.
 pub fn Body.step_unpowered(edit self) {
+  claim identical(@history(), (old self).history() + [@temperatures()])
+
   for edit watts in @watts { watts = 0.0 }
   @network.step(@watts)
 }

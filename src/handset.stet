@@ -98,5 +98,7 @@ fn Handset.check_store(self, user: Str, name: Str) {
 }
 
 pub fn Handset.store_index(self, name: Str) -> Size {
+  claim result < @stores.size and @stores.keys()[result] == name
+
   @stores.keys().find_where(each => each == name) else panic("check_names has passed")
 }

@@ -22,11 +22,20 @@ pub type Network {
   rises: List<F64>,
   // Working space for `step`, which is kept so that a step allocates nothing.
   loads: List<F64>,
+  // The temperatures at the start, and after each step since. Only proofs have this.
+  pub readonly history: ProofOnly<List<List<F64>>>,
 }
+  claim @history.size > 0 and identical(@history[@history.size - 1], @temperatures())
+
+// Entry i is what `celsius` gives for store i.
+pub spec fn Network.temperatures(self) -> [F64] { above(@air_celsius, @rises) }
+
+spec fn above(air_celsius: F64, rises: [F64]) -> [F64] { rises.map(rise => air_celsius + rise) }
 
 // Every store starts at the temperature of the air.
 pub fn Network.new(stores: [Store], links: [Link], air_celsius: F64) -> Network {
   require links.all(link => link.from < stores.size and link.to < stores.size)
+  claim result.history.size == 1 and result.temperatures().size == stores.size
 
   var balance = diagonal(stores.map(store => store.capacity / step_seconds + store.to_air))
   for link in links {
@@ -36,20 +45,27 @@ pub fn Network.new(stores: [Store], links: [Link], air_celsius: F64) -> Network 
     balance[link.to][link.from] -= link.conductance
   }
 
+  rises = List.filled(stores.size, 0.0)
   Network {
+    history: proof_only([above(air_celsius, rises)]),
     air_celsius,
     stores: copy stores,
     response: inverse(balance),
-    rises: List.filled(stores.size, 0.0),
+    rises,
     loads: List.filled(stores.size, 0.0),
   }
 }
 
-pub fn Network.celsius(self, store: Int) -> F64 { @air_celsius + @rises[store] }
+pub fn Network.celsius(self, store: Int) -> F64 {
+  claim 0 <= store < @temperatures().size and identical(result, @temperatures()[store])
+
+  @air_celsius + @rises[store]
+}
 
 // Moves on by one step, during which each store is heated by its entry in `watts`.
 pub fn Network.step(edit self, watts: [F64]) {
   require watts.size == @stores.size
+  claim identical(@history, old @history + [@temperatures()])
 
   for i, store in @stores {
     @loads[i] = store.capacity / step_seconds * @rises[i] + watts[i]
@@ -60,6 +76,8 @@ pub fn Network.step(edit self, watts: [F64]) {
     for j, weight in row { rise += weight * @loads[j] }
     @rises[i] = rise
   }
+
+  @history = proof_only(@history + [above(@air_celsius, @rises)])
 }
 
 fn diagonal(entries: [F64]) -> List<List<F64>> {

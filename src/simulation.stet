@@ -50,12 +50,22 @@ pub data Outcome {
   charged_milliwatt_hours: Int,
 }
 
-pub data Run { outcome: Outcome, seconds: List<Second> }
+pub data Run {
+  outcome: Outcome,
+  seconds: List<Second>,
+  // Every store's temperature at the start, and after each step. Only proofs have this.
+  history: ProofOnly<List<List<F64>>> = proof_only([]),
+}
 
 pub fn run(handset: Handset, governor: Governor, scenario: Scenario, enclosure: Enclosure) -> Run {
   // Every frame of the scenario is counted exactly once.
   claim result.outcome.frames.on_time + result.outcome.frames.late + result.outcome.frames.dropped
     == workload.frame_count(scenario.phases)
+
+  // The peak is within a limit exactly when every store of the case was, at every step.
+  claim every limit: F64 {
+    (result.outcome.peak_case_c <= limit) == body.stays_within(handset, result.history, limit)
+  }
 
   var phone = Phone(handset, governor, scenario, enclosure), seconds = List<Second>()
   var playback = Playback(scenario.phases, scenario.seed)
@@ -63,6 +73,15 @@ pub fn run(handset: Handset, governor: Governor, scenario: Scenario, enclosure: 
     invariant phone.renderer.offered + playback.frames_left()
       == workload.frame_count(scenario.phases)
     invariant if playback.is_over() { phone.renderer.has_counted_all() }
+    invariant identical(phone.body.handset, handset)
+    invariant if seconds.is_empty() {
+      phone.body.history().size == 1
+    } else {
+      every limit: F64 {
+        (every second in seconds { second.peak_case_c <= limit })
+          == body.stays_within(handset, phone.body.history(), limit)
+      }
+    }
 
     seconds.push(phone.play_second(arrivals, is_last: playback.is_over()))
   }
@@ -77,7 +96,7 @@ pub fn run(handset: Handset, governor: Governor, scenario: Scenario, enclosure: 
     charged_milliwatt_hours: charged / charge_per_milliwatt_hour,
   }
 
-  Run { outcome, seconds }
+  Run { outcome, seconds, history: proof_only(phone.body.history()) }
 }
 
 data ZoneSensor { store: Size, probe: Probe }
@@ -102,6 +121,23 @@ type Phone {
 }
 
 data Sums { allowance_watts: F64 = 0.0, heat_watts: F64 = 0.0 }
+
+// `self` has all of the steps that `earlier` had, and perhaps more.
+spec fn Phone.follows(self, earlier: Phone) -> Bool {
+  done = earlier.body.history()
+  identical(@body.handset, earlier.body.handset)
+    and done.size <= @body.history().size
+    and identical(@body.history()[..done.size], done)
+}
+
+// The peak has taken in each step since `earlier`, and nothing else.
+spec fn Phone.has_tracked_peak(self, earlier: Phone) -> Bool {
+  @follows(earlier) and every limit: F64 {
+    (@peak_case_c <= limit)
+      == (earlier.peak_case_c <= limit
+        and body.stays_within(@body.handset, @body.history()[earlier.body.history().size..], limit))
+  }
+}
 
 fn Phone.new(
   handset: Handset,
@@ -134,10 +170,23 @@ fn Phone.play_second(edit self, arrivals: [Frame], is_last: Bool) -> Second {
   claim @renderer.offered == old @renderer.offered + arrivals.size
   claim if is_last { @renderer.has_counted_all() }
 
+  // A second's peak covers its start and each of its steps.
+  claim @follows(old self)
+  claim every limit: F64 {
+    (result.peak_case_c <= limit) == body.stays_within(
+      @body.handset,
+      @body.history()[(old self).body.history().size - 1..],
+      limit,
+    )
+  }
+
   counted_before = @renderer.tally
   @peak_case_c = @body.case_celsius()
+  spec start = self
   if arrivals.is_empty() { @advance_one_frame(fps: 1) }
   for frame in arrivals {
+    invariant @has_tracked_peak(start)
+
     @demand.observe(frame)
     @renderer.offer(frame)
     @advance_one_frame(frame.fps)
@@ -161,10 +210,13 @@ fn Phone.play_second(edit self, arrivals: [Frame], is_last: Bool) -> Second {
 // Frames arrive between the steps' boundaries, so this may stop partway through a step.
 fn Phone.advance_one_frame(edit self, fps: Size) {
   claim @renderer.offered == old @renderer.offered
+  claim @has_tracked_peak(old self)
 
   step_ticks = step_micros * fps
   var until_due = ticks_per_frame
   while until_due > 0 {
+    invariant @has_tracked_peak(old self)
+
     if @ticks_done == 0 { @start_step() }
     ticks = min(until_due, step_ticks - @ticks_done)
     @draw(Instant(@ticks_done, fps), Instant(@ticks_done + ticks, fps))
@@ -199,6 +251,8 @@ fn Phone.draw(edit self, start: Instant, end: Instant) {
 }
 
 fn Phone.finish_step(edit self) {
+  claim @has_tracked_peak(old self)
+
   @steps_done += 1
   @ticks_done = 0
   if @decision is some(decision) {
