@@ -62,6 +62,10 @@ pub fn run(handset: Handset, governor: Governor, scenario: Scenario, enclosure: 
   claim result.outcome.frames.on_time + result.outcome.frames.late + result.outcome.frames.dropped
     == workload.frame_count(scenario.phases)
 
+  // Heat moves for exactly as long as the scenario lasts, whatever its frame rates.
+  claim result.seconds.size == workload.second_count(scenario.phases)
+  claim result.history.size == 1 + 100 * workload.second_count(scenario.phases)
+
   // The peak is within a limit exactly when every store of the case was, at every step.
   claim every limit: F64 {
     (result.outcome.peak_case_c <= limit) == body.stays_within(handset, result.history, limit)
@@ -73,10 +77,10 @@ pub fn run(handset: Handset, governor: Governor, scenario: Scenario, enclosure: 
     invariant phone.renderer.offered + playback.frames_left()
       == workload.frame_count(scenario.phases)
     invariant if playback.is_over() { phone.renderer.has_counted_all() }
+    invariant seconds.size + playback.seconds_left() == workload.second_count(scenario.phases)
+    invariant phone.ticks_done == 0 and phone.body.history().size == 1 + 100 * seconds.size
     invariant identical(phone.body.handset, handset)
-    invariant if seconds.is_empty() {
-      phone.body.history().size == 1
-    } else {
+    invariant if not seconds.is_empty() {
       every limit: F64 {
         (every second in seconds { second.peak_case_c <= limit })
           == body.stays_within(handset, phone.body.history(), limit)
@@ -130,6 +134,14 @@ spec fn Phone.follows(self, earlier: Phone) -> Bool {
     and identical(@body.history()[..done.size], done)
 }
 
+spec fn Phone.steps_since(self, earlier: Phone) -> Int {
+  @body.history().size - earlier.body.history().size
+}
+
+spec fn Phone.ticks_since(self, earlier: Phone, fps: Int) -> Int {
+  @steps_since(earlier) * step_micros * fps + @ticks_done - earlier.ticks_done
+}
+
 // The peak has taken in each step since `earlier`, and nothing else.
 spec fn Phone.has_tracked_peak(self, earlier: Phone) -> Bool {
   @follows(earlier) and every limit: F64 {
@@ -167,6 +179,8 @@ fn Phone.new(
 }
 
 fn Phone.play_second(edit self, arrivals: [Frame], is_last: Bool) -> Second {
+  proved require workload.is_one_second(arrivals) and @ticks_done == 0
+  claim @ticks_done == 0 and @steps_since(old self) == steps_per_second
   claim @renderer.offered == old @renderer.offered + arrivals.size
   claim if is_last { @renderer.has_counted_all() }
 
@@ -184,7 +198,12 @@ fn Phone.play_second(edit self, arrivals: [Frame], is_last: Bool) -> Second {
   @peak_case_c = @body.case_celsius()
   spec start = self
   if arrivals.is_empty() { @advance_one_frame(fps: 1) }
-  for frame in arrivals {
+  for i, frame in arrivals {
+    invariant if not arrivals.is_empty() {
+      @ticks_done < step_micros * arrivals.size
+        and @ticks_since(start, arrivals.size) == i * ticks_per_frame
+    }
+
     invariant @has_tracked_peak(start)
 
     @demand.observe(frame)
@@ -192,6 +211,7 @@ fn Phone.play_second(edit self, arrivals: [Frame], is_last: Bool) -> Second {
     @advance_one_frame(frame.fps)
   }
 
+  proof frames_fill_a_second(max(arrivals.size, 1), @steps_since(start), @ticks_done)
   @demand.end_second()
   if is_last or @decision is none { @renderer.abandon() }
 
@@ -207,14 +227,29 @@ fn Phone.play_second(edit self, arrivals: [Frame], is_last: Bool) -> Second {
   }
 }
 
+// A second of frames ends just as a step does, though the frames within it may not.
+proof fn frames_fill_a_second(fps: Int, steps: Int, ticks: Int) {
+  require 0 <= ticks < step_micros * fps
+  require steps * step_micros * fps + ticks == fps * ticks_per_frame
+  claim steps == steps_per_second and ticks == 0
+
+  prove (steps_per_second - steps) * fps * step_micros == ticks
+  prove if steps < steps_per_second { (steps_per_second - steps) * fps >= fps }
+  prove if steps > steps_per_second { (steps_per_second - steps) * fps < 0 }
+}
+
 // Frames arrive between the steps' boundaries, so this may stop partway through a step.
 fn Phone.advance_one_frame(edit self, fps: Size) {
+  proved require @ticks_done < step_micros * fps
+  claim @ticks_done < step_micros * fps and @ticks_since(old self, fps) == ticks_per_frame
   claim @renderer.offered == old @renderer.offered
   claim @has_tracked_peak(old self)
 
   step_ticks = step_micros * fps
   var until_due = ticks_per_frame
   while until_due > 0 {
+    invariant @ticks_done < step_ticks and until_due >= 0
+    invariant @ticks_since(old self, fps) + until_due == ticks_per_frame
     invariant @has_tracked_peak(old self)
 
     if @ticks_done == 0 { @start_step() }
@@ -251,6 +286,7 @@ fn Phone.draw(edit self, start: Instant, end: Instant) {
 }
 
 fn Phone.finish_step(edit self) {
+  claim @ticks_done == 0 and @steps_since(old self) == 1
   claim @has_tracked_peak(old self)
 
   @steps_done += 1

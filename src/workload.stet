@@ -37,8 +37,21 @@ pub spec fn Playback.frames_left(self) -> Int {
   (phase.seconds - @place.seconds_done) * phase.fps + frame_count(@phases[@place.phase + 1..])
 }
 
+pub spec fn second_count(phases: [Phase]) -> Int { phases.sum(phase => phase.seconds) }
+
+pub spec fn Playback.seconds_left(self) -> Int {
+  phase = @phases.get(@place.phase) else return 0
+  phase.seconds - @place.seconds_done + second_count(@phases[@place.phase + 1..])
+}
+
+// A frame lasts 1/fps seconds, so these fill one second, unless there are none.
+pub spec fn is_one_second(arrivals: [Frame]) -> Bool {
+  every frame in arrivals { frame.fps == arrivals.size }
+}
+
 pub fn Playback.new(phases: [Phase], seed: u64) -> Playback {
   claim result.frames_left() == frame_count(phases)
+  claim result.seconds_left() == second_count(phases)
 
   Playback { phases: copy phases, rng: random.new(seed) }
 }
@@ -49,6 +62,9 @@ pub Playback is Iterator {
   fn next(edit self) -> List<Frame>? {
     claim (result is none) == (old self).is_over()
     claim if result is some(given) { @frames_left() == (old self).frames_left() - given.size }
+    claim if result is some(given) {
+      is_one_second(given) and @seconds_left() == (old self).seconds_left() - 1
+    }
 
     phase = try @phases.get(@place.phase)
     var arrivals = List<Frame>()
