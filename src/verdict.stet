@@ -16,6 +16,24 @@ pub data Verdict { entries: List<Entry>, recommended: Size? }
 pub fn judge(study: Study) -> Verdict {
   claim result.entries.size == study.governors.size
 
+  // Each governor has an entry under its own name, with the results of its own runs.
+  claim every i, entry in result.entries {
+    entry.governor == study.governors.keys()[i]
+      and is_record_of(entry.trials, study, study.governors.values()[i])
+  }
+
+  // Whoever follows the recommendation never holds a case that's over the limit.
+  claim if result.recommended is some(i) {
+    study.governors.get(result.entries[i].governor) is some(chosen)
+      and every _, scenario in study.scenarios {
+        every enclosure: Enclosure {
+          if simulation.run(study.handset, chosen, scenario, enclosure) returns run {
+            body.stays_within(study.handset, run.history, study.handset.case_limit_c)
+          }
+        }
+      }
+  }
+
   // The governor that's recommended was tried everywhere, and never got too hot or shut down.
   claim if result.recommended is some(i) {
     is_complete(result.entries[i].trials, study) and every trial in result.entries[i].trials {
@@ -52,8 +70,22 @@ spec fn has_trial(trials: [Trial], scenario: Str, enclosure: Enclosure) -> Bool 
   any trial in trials { trial.scenario == scenario and trial.enclosure == enclosure }
 }
 
+// Each trial's outcome is that of this governor, in the scenario and enclosure that the trial
+// names.
+spec fn is_record_of(trials: [Trial], study: Study, entrant: Governor) -> Bool {
+  trials.size == 2 * study.scenarios.size and every trial in trials {
+    study.scenarios.get(trial.scenario) is some(scenario)
+      and simulation.run(study.handset, entrant, scenario, trial.enclosure) returns _
+      and identical(
+        trial.outcome,
+        simulation.run(study.handset, entrant, scenario, trial.enclosure).outcome,
+      )
+  }
+}
+
 fn try_everywhere(study: Study, entrant: Governor) -> List<Trial> {
   claim is_complete(result, study)
+  claim is_record_of(result, study, entrant)
 
   var trials = List<Trial>()
   for name, scenario in study.scenarios {
