@@ -47,6 +47,13 @@ pub spec fn stays_within(handset: Handset, history: [List<F64>], limit: F64) -> 
   every temperatures in history { is_case_within(handset, temperatures, limit) }
 }
 
+// All of the handset's own stores are below `shutdown_c`. The cover's panels don't count.
+pub spec fn can_stay_on(handset: Handset, temperatures: [F64]) -> Bool {
+  every i in 0..handset.stores.size {
+    i < temperatures.size and temperatures[i] < handset.shutdown_c
+  }
+}
+
 pub fn Body.new(handset: Handset, enclosure: Enclosure, air_celsius: Celsius) -> Body {
   claim identical(result.handset, handset) and result.history().size == 1
 
@@ -109,6 +116,8 @@ pub fn Body.case_celsius(self) -> F64 {
 }
 
 pub fn Body.hottest_celsius(self) -> F64 {
+  claim (result < @handset.shutdown_c) == can_stay_on(@handset, @temperatures())
+
   var hottest = -F64.infinity()
   for store in 0..@handset.stores.size { hottest = max(hottest, @celsius(store)) }
   hottest

@@ -57,6 +57,10 @@ pub data Run {
   history: ProofOnly<List<List<F64>>> = proof_only([]),
 }
 
+spec fn stays_on(handset: Handset, history: [List<F64>]) -> Bool {
+  every step in 1..history.size { body.can_stay_on(handset, history[step]) }
+}
+
 pub fn run(handset: Handset, governor: Governor, scenario: Scenario, enclosure: Enclosure) -> Run {
   // Every frame of the scenario is counted exactly once.
   claim result.outcome.frames.on_time + result.outcome.frames.late + result.outcome.frames.dropped
@@ -71,6 +75,9 @@ pub fn run(handset: Handset, governor: Governor, scenario: Scenario, enclosure: 
     (result.outcome.peak_case_c <= limit) == body.stays_within(handset, result.history, limit)
   }
 
+  // The phone shuts down exactly when some step leaves any of its stores at `shutdown_c` or above.
+  claim result.outcome.has_shut_down == not stays_on(handset, result.history)
+
   var phone = Phone(handset, governor, scenario, enclosure), seconds = List<Second>()
   var playback = Playback(scenario.phases, scenario.seed)
   while playback.next() is some(arrivals) {
@@ -79,7 +86,7 @@ pub fn run(handset: Handset, governor: Governor, scenario: Scenario, enclosure: 
     invariant if playback.is_over() { phone.renderer.has_counted_all() }
     invariant seconds.size + playback.seconds_left() == workload.second_count(scenario.phases)
     invariant phone.ticks_done == 0 and phone.body.history().size == 1 + 100 * seconds.size
-    invariant identical(phone.body.handset, handset)
+    invariant identical(phone.body.handset, handset) and phone.has_tracked_shutdown()
     invariant if not seconds.is_empty() {
       every limit: F64 {
         (every second in seconds { second.peak_case_c <= limit })
@@ -134,6 +141,12 @@ spec fn Phone.follows(self, earlier: Phone) -> Bool {
     and identical(@body.history()[..done.size], done)
 }
 
+// The phone is on exactly if no step so far has made it too hot.
+spec fn Phone.has_tracked_shutdown(self) -> Bool {
+  identical(@handset, @body.handset)
+    and (@decision is not none) == stays_on(@handset, @body.history())
+}
+
 spec fn Phone.steps_since(self, earlier: Phone) -> Int {
   @body.history().size - earlier.body.history().size
 }
@@ -184,6 +197,8 @@ fn Phone.play_second(edit self, arrivals: [Frame], is_last: Bool) -> Second {
   claim @renderer.offered == old @renderer.offered + arrivals.size
   claim if is_last { @renderer.has_counted_all() }
 
+  claim if (old self).has_tracked_shutdown() { @has_tracked_shutdown() }
+
   // A second's peak covers its start and each of its steps.
   claim @follows(old self)
   claim every limit: F64 {
@@ -205,6 +220,7 @@ fn Phone.play_second(edit self, arrivals: [Frame], is_last: Bool) -> Second {
     }
 
     invariant @has_tracked_peak(start)
+    invariant if (old self).has_tracked_shutdown() { @has_tracked_shutdown() }
 
     @demand.observe(frame)
     @renderer.offer(frame)
@@ -244,6 +260,7 @@ fn Phone.advance_one_frame(edit self, fps: Size) {
   claim @ticks_done < step_micros * fps and @ticks_since(old self, fps) == ticks_per_frame
   claim @renderer.offered == old @renderer.offered
   claim @has_tracked_peak(old self)
+  claim if (old self).has_tracked_shutdown() { @has_tracked_shutdown() }
 
   step_ticks = step_micros * fps
   var until_due = ticks_per_frame
@@ -251,6 +268,7 @@ fn Phone.advance_one_frame(edit self, fps: Size) {
     invariant @ticks_done < step_ticks and until_due >= 0
     invariant @ticks_since(old self, fps) + until_due == ticks_per_frame
     invariant @has_tracked_peak(old self)
+    invariant if (old self).has_tracked_shutdown() { @has_tracked_shutdown() }
 
     if @ticks_done == 0 { @start_step() }
     ticks = min(until_due, step_ticks - @ticks_done)
@@ -288,6 +306,7 @@ fn Phone.draw(edit self, start: Instant, end: Instant) {
 fn Phone.finish_step(edit self) {
   claim @ticks_done == 0 and @steps_since(old self) == 1
   claim @has_tracked_peak(old self)
+  claim if (old self).has_tracked_shutdown() { @has_tracked_shutdown() }
 
   @steps_done += 1
   @ticks_done = 0
@@ -311,7 +330,7 @@ fn Phone.finish_step(edit self) {
   @case_swings.add(case_c)
 
   // This also ends a runaway of heat and leakage long before the numbers could overflow.
-  if @body.hottest_celsius() >= @handset.shutdown_c { @decision = none }
+  if not (@body.hottest_celsius() < @handset.shutdown_c) { @decision = none }
 }
 
 fn share_of_step(micros: F64) -> F64 { micros / F64(step_micros) }
