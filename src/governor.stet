@@ -30,6 +30,19 @@ pub data Observation { readings: List<F64>, need: Need, wants_charge: Bool }
 // `levels` has a position in each part's list of levels.
 pub data Decision { milliwatts: Size, levels: List<Size> }
 
+// Each part has one of its own levels, and together they keep the allowance if they can.
+pub spec fn keeps_allowance(handset: Handset, levels: [Size], milliwatts: Int) -> Bool {
+  levels is [computing, graphics, charging]
+    and computing < handset.computing.levels.size
+    and graphics < handset.graphics.levels.size
+    and charging < handset.charging.levels.size
+    and (levels == [0, 0, 0]
+      or handset.computing.levels[computing].watts.units
+          + handset.graphics.levels[graphics].watts.units
+          + handset.charging.levels[charging].watts.units
+        <= milliwatts)
+}
+
 pub fn Decision.speed(self, handset: Handset, role: Role) -> Speed {
   claim handset.part(role).levels.any(level => level.speed == result)
 
@@ -37,7 +50,8 @@ pub fn Decision.speed(self, handset: Handset, role: Role) -> Speed {
 }
 
 // A governor at work on one handset.
-pub type Regulator { governor: Governor, ceiling_watts: F64, controls: List<Control> }
+pub type Regulator { pub readonly governor: Governor, ceiling_watts: F64, controls: List<Control> }
+  claim if @governor.max_watts is some(cap) { not (@ceiling_watts > float_watts(cap)) }
 
 pub fn Regulator.new(take governor: Governor, handset: Handset) -> Regulator {
   var ceiling_watts = Role.all.sum(role => float_watts(handset.part(role).top().watts))
@@ -56,6 +70,9 @@ pub fn Regulator.decide(edit self, handset: Handset, seen: Observation) -> Decis
         + handset.graphics.levels[result.levels[1]].watts.units
         + handset.charging.levels[result.levels[2]].watts.units
       <= result.milliwatts
+
+  // Whatever the zones ask for, the allowance is never more than the governor's cap.
+  claim if @governor.max_watts is some(cap) { result.milliwatts <= cap.units }
 
   var watts = @ceiling_watts
   for i, reading in seen.readings {

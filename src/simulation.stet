@@ -3,8 +3,8 @@ import json { Json }
 import ./body { Body, Enclosure }
 import ./demand { Demand }
 import ./frames { Busy, Frame, Renderer, Tally }
-import ./governor { Decision, Governor, Observation, Regulator }
-import ./handset { Celsius, Handset, Role }
+import ./governor { Decision, Governor, Observation, Regulator, keeps_allowance }
+import ./handset { Celsius, Handset, Part, Role }
 import ./heat { step_ms, steps_per_second }
 import ./instant { Instant }
 import ./sensor { Probe }
@@ -57,6 +57,10 @@ pub data Run {
   history: ProofOnly<List<List<F64>>> = proof_only([]),
 }
 
+spec fn is_listed(part: Part, speed: Speed) -> Bool {
+  any level in part.levels { level.speed == speed }
+}
+
 spec fn stays_on(handset: Handset, history: [List<F64>]) -> Bool {
   every step in 1..history.size { body.can_stay_on(handset, history[step]) }
 }
@@ -77,6 +81,18 @@ pub fn run(handset: Handset, governor: Governor, scenario: Scenario, enclosure: 
 
   // The phone shuts down exactly when some step leaves any of its stores at `shutdown_c` or above.
   claim result.outcome.has_shut_down == not stays_on(handset, result.history)
+
+  // Frames are drawn, and the battery is charged, only at listed speeds.
+  claim before Renderer.draw(_, _, _, computing, graphics) {
+    is_listed(handset.computing, computing) and is_listed(handset.graphics, graphics)
+  }
+
+  claim before work.spend(_, speed, _) { is_listed(handset.charging, speed) }
+
+  // In no step do the parts' levels add up to more than the cap, unless all are at their lowest.
+  claim before Body.step(_, levels, _) {
+    if governor.max_watts is some(cap) { keeps_allowance(handset, levels, cap.units) }
+  }
 
   var phone = Phone(handset, governor, scenario, enclosure), seconds = List<Second>()
   var playback = Playback(scenario.phases, scenario.seed)
@@ -130,6 +146,11 @@ type Phone {
   busy: Busy = Busy {},  // so far in this step
   sums: Sums = Sums {},  // so far in this second
 }
+  // The decision that's in force keeps its allowance, and that keeps the governor's cap.
+  claim if @decision is some(decision) {
+    keeps_allowance(@handset, decision.levels, decision.milliwatts)
+      and if @regulator.governor.max_watts is some(cap) { decision.milliwatts <= cap.units }
+  }
 
 data Sums { allowance_watts: F64 = 0.0, heat_watts: F64 = 0.0 }
 
@@ -304,6 +325,10 @@ fn Phone.draw(edit self, start: Instant, end: Instant) {
 }
 
 fn Phone.finish_step(edit self) {
+  claim before Body.step(_, levels, _) {
+    old @decision is some(decision) and keeps_allowance(old @handset, levels, decision.milliwatts)
+  }
+
   claim @ticks_done == 0 and @steps_since(old self) == 1
   claim @has_tracked_peak(old self)
   claim if (old self).has_tracked_shutdown() { @has_tracked_shutdown() }
