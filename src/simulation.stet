@@ -240,6 +240,7 @@ fn Phone.play_second(edit self, arrivals: [Frame], is_last: Bool) -> Second {
         and @ticks_since(start, arrivals.size) == i * ticks_per_frame
     }
 
+    // The peak began again at `start`, and has followed the steps since.
     invariant @has_tracked_peak(start)
     invariant if (old self).has_tracked_shutdown() { @has_tracked_shutdown() }
 
@@ -269,10 +270,6 @@ proof fn frames_fill_a_second(fps: Int, steps: Int, ticks: Int) {
   require 0 <= ticks < step_micros * fps
   require steps * step_micros * fps + ticks == fps * ticks_per_frame
   claim steps == steps_per_second and ticks == 0
-
-  prove (steps_per_second - steps) * fps * step_micros == ticks
-  prove if steps < steps_per_second { (steps_per_second - steps) * fps >= fps }
-  prove if steps > steps_per_second { (steps_per_second - steps) * fps < 0 }
 }
 
 // Frames arrive between the steps' boundaries, so this may stop partway through a step.
