@@ -42,11 +42,40 @@ test "with a higher limit the faster governor wins, and with a lower one nobody 
   })
 }
 
+test "a lone governor that shuts down isn't recommended, though its case stays cool"
+    with scenarios {
+  with_tool(() => {
+    phase = `{"seconds": 5, "fps": 60, "frames": [{"computing": 25, "graphics": 7}]}`
+    fragile = round_study(`{"only": {}}`, [phase]).replace(`"shutdown_c": 110`, `"shutdown_c": 28`)
+    write_file("round.json", fragile)
+    refused = run_command("compare round.json")
+    expect refused.exit_code == 1 and not refused.stdout.contains("too hot")
+
+    // The hotter run is named. This early, the cold panel takes more heat than the air would.
+    expect refused.stdout.contains("fails 2 of 2 runs; shut down in game, open air\n")
+    expect refused.stdout.ends_with("\nNo governor can be recommended.\n")
+  })
+}
+
+test "a case that starts over the limit fails, and a study with no frames has no share"
+    with scenarios {
+  with_tool(() => {
+    rest = round_study(`{"only": {}}`, [`{"seconds": 1}`])
+    write_file("equal.json", rest.replace(`"air_c": 25`, `"air_c": 44`))
+    expect run_command("compare equal.json").stdout
+      .ends_with("-        0.00  safe\n\nRecommended: only\n")
+    write_file("over.json", rest.replace(`"air_c": 25`, `"air_c": 44.001`))
+    refused = run_command("compare over.json")
+    expect refused.exit_code == 1 and refused.stdout.contains("44.1  too hot\n")
+  })
+}
+
 test "the timeline shows the limit broken only in the cover" with scenarios {
   with_tool(() => {
     expect not run_command("timeline tiny.json -s game").stdout.contains("!!")
     covered = run_command("timeline tiny.json -s game --cover").stdout
     expect covered.starts_with("game, cover: 60 s") and covered.contains("█!!")
+    expect covered.contains("a case at 30 to 40 °C")
   })
 }
 

@@ -20,6 +20,10 @@ test "the processor that's further from its wish is raised first" {
   expect divided(2000, :frames_first, [1, 4, 0]) == [0, 2, 0]
 }
 
+test "of two parts with an equal claim, the one that's listed first is raised" {
+  expect divided(1000, :frames_first) == [1, 0, 0]
+}
+
 test "weights divide the watts, and a share that isn't wanted is passed on" {
   sharing = Sharing.weighted(Weights { computing: 1, graphics: 3, charging: 2 })
   expect divided(6000, sharing) == [1, 3, 2]

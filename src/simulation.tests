@@ -163,6 +163,15 @@ test "a long frame ends exactly when it should, whatever rates it outlasts" {
   expect played.seconds[3].frames == Tally { on_time: 29, late: 2, dropped: 1 }
 }
 
+test "a frame that's still waiting when a rest begins is late" {
+  frames: List<FrameWork> = [
+    FrameWork { computing: 300, graphics: 0 },
+    FrameWork { computing: 1, graphics: 0 },
+  ]
+  phases = [Phase { seconds: 1, fps: 2, frames }, Phase { seconds: 1 }]
+  expect play(tiny_handset(), Governor {}, phases).outcome.frames == Tally { late: 2 }
+}
+
 type RoundRate = Int where it is 1 | 7 | 24 | 30 | 60 | 120
 type RoundLoad = Int where 0 <= it <= 12
 

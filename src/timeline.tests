@@ -47,6 +47,17 @@ test "lanes share their scales, and mark a rest and a broken limit" {
     """
 }
 
+test "a column shows its seconds' mean heat and their highest peak" {
+  column = [second(Tally {}, 0.25, 30.0), second(Tally {}, 0.75, 38.0)]
+  drawn = format("game", [lane("a", List.filled_by(120, i => column[i % 2]))], 30.0, 37.0)
+  expect drawn.contains("0 to 0.5 W of heat") and drawn.ends_with("  {"!".repeat(60)}\n")
+}
+
+test "a run with no heat is drawn flat" {
+  drawn = format("rest", [lane("a", [second(Tally {}, 0.0, 37.0)])], 37.0, 37.0)
+  expect drawn.ends_with("heat     ▁\n   case     ▁\n")
+}
+
 test "one hot second shows in a long run, even in a last column that's short" {
   seconds = List.filled(120, second(Tally {}, 0.0, 30.0)) + [second(Tally {}, 0.0, 38.0)]
   expect format("game", [lane("a", seconds)], 30.0, 37.0).ends_with("  {"▁".repeat(40)}!\n")

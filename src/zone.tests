@@ -33,3 +33,10 @@ test "a long spell far from the target doesn't wind a PI zone up" {
   readings = List.filled(1000, each(20.0, 60.0)) + [40.0]
   expect allowances(sample_pi(), readings).last() == 3.0
 }
+
+test "a PI zone's integral rests from just where its allowance is at nothing or at the most" {
+  expect allowances(sample_pi(), [43.0, 40.0]) == [0.0, 3.0]
+  expect allowances(sample_pi(), [42.5, 40.0]) == [0.5, 1.75]
+  expect allowances(sample_pi(), [35.0, 40.0]) == [8.0, 3.0]
+  expect allowances(sample_pi(), [35.5, 40.0]) == [7.5, 5.25]
+}

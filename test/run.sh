@@ -34,5 +34,10 @@ test "$(awk -F, 'NR > 1 { frames += $9 + $10 + $11 } END { print frames }' out)"
 expect_exit 2 "$PROGRAM" trace missing --governor burst --scenario game
 expect_text err 'no such file or folder'
 
+if [ -w /dev/full ]; then
+  expect_exit 3 sh -c '"$0" trace "$1" -g burst -s game > /dev/full' "$PROGRAM" "$example"
+  expect_text err 'the output is incomplete'
+fi
+
 expect_exit 0 "$PROGRAM" --help
 expect_text out usage
