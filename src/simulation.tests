@@ -66,6 +66,12 @@ test "headroom forgets a heavy frame at the end of the next second, even in a re
     == [[100, 50, 0], [200, 100, 0], [200, 100, 0], [100, 50, 0]]
 }
 
+test "with no recent frames, headroom asks for the lowest levels, even ones that stand still" {
+  handset = handset_with([0, 1], [0, 1])
+  played = play(handset, Governor { headroom_percent: 100 }, [Phase { seconds: 1 }])
+  expect played.seconds[0].speeds == [0, 0, 0]
+}
+
 type Playing = FrameRate where it > 0
 type Megahertz = Int where 2 <= it < 100_000  // At 1 fps, no frame can fill a faster processor.
 type Nudge = Int where -1 <= it <= 1
