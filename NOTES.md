@@ -31,6 +31,8 @@
 - A run ends with its last phase. To see heat soak out to the case afterward, end with a rest.
 - Frames that are unfinished when a run ends are dropped.
 - A phone that shuts down stays off, drops its remaining frames, and has no speeds in a trace.
+- The start counts toward the case limit, so air that's above it rules every governor out. Shutdown
+  is only looked at after a step, so a phone that starts at `shutdown_c` still runs for 10 ms.
 - Ties on missed frames go to fewer dropped frames, then to more charge, then to the first listed.
 - "Recent frames" are those that have arrived in this second and the last, including one that
   arrives just as the governor decides. With none, `headroom_percent` asks for the lowest levels.

@@ -73,17 +73,35 @@ copy of [examples/ember.json](examples/ember.json). Below, `=` gives a default.
 
 ## What's proved, and what's tested
 Proved, for every run that finishes:
-- The recommended governor has a result for every scenario, in open air and in the cover, and none
-  has a peak above the case limit or a shutdown. If any governor is safe, one is recommended, and no
-  safe one missed fewer frames. Working out those peaks is only tested.
-- A run's on time, late and dropped frames add up to exactly the frames in its scenario.
-- Within a step of heat in its own phase, a frame with none behind it gets exactly the processors'
-  speed, and is shown as soon as that's enough. The clock that joins the steps and sets deadlines is
-  only tested, and so is whether a frame ends up on time, late or dropped. The tests use slow
-  models, and loads that are within a cycle of what a level can carry.
-- Each decision gives each part one of its listed levels. Their listed watts fit the allowance,
-  unless all are at their lowest, and no part is held below its request if its next level would fit.
+- **The case limit.** Under the recommended governor, no store of the case is above the limit, at
+  the start or after any step of any scenario, in open air or in the cover. Nor does the phone shut
+  down. If any governor is safe, one is recommended, and no safe one missed fewer frames. The proof
+  takes the temperatures as the solver gives them, and stops before the verdict is printed. That
+  those temperatures are right, and how ties are broken, is only tested.
+- **Each result is its own.** Every governor has one for each scenario and enclosure, and it comes
+  from the run that it's listed under.
+- **Peaks and shutdowns.** A run's peak is the highest temperature that any store of the case had.
+  The run counts as shut down exactly when a step left any of the phone's stores at `shutdown_c` or
+  above. That it then draws nothing and gives off no heat is only tested.
+- **Time.** Heat moves for exactly 100 steps for each second of the scenario, at any frame rate.
+- **Frames.** A run's on time, late and dropped frames add up to exactly the frames in its scenario.
+  Within a step of heat in its own phase, a frame with none behind it gets exactly the processors'
+  speed, and is shown as soon as that's enough. Deadlines are only tested, and so is whether a frame
+  ends up on time, late or dropped.
+- **Levels.** Frames are drawn, and the battery is charged, only at listed speeds. In each step,
+  every part is at one of its listed levels, and their listed watts fit the allowance and
+  `max_watts`, unless all are at their lowest. Dividing an allowance holds no part below its request
+  if its next level would fit. Working out the allowance and the requests is only tested.
 
-Only tested: that heat is conserved and follows the textbook curves, leakage, the cover, sensor
-delays, the control laws, headroom, the order of sharing, oscillation, that workloads repeat
-exactly, and all reading and printing. A study's ranges and names are checked when it's read.
+Only tested:
+- **Whole runs,** against a plain model in src/model.tests, on made-up phones with four stores and
+  runs of a few seconds. It has to match every figure of every second. That covers which store each
+  part heats, leakage, the cover, sensor delays, a governor's period, the control laws, headroom,
+  charging, and that every governor gets the frames that the seed chooses.
+- **That heat is neither made nor lost,** in the bare network and through whole runs, and that it
+  follows the textbook curves.
+- **That a steady load never misses a frame** if the levels can carry it, with loads that are within
+  a cycle of that limit.
+- The order of sharing, oscillation, jitter, and all reading and printing.
+
+Checked at run time: a study's ranges and names, when it's read.
