@@ -315,6 +315,21 @@ test "bursts between two trip points oscillate, and a steady cap doesn't" {
   expect steady.allowance_swings == 0 and steady.case_ripple_c == 0.0
 }
 
+test "the ripple of bursts shows through a load that keeps changing" {
+  trip = Trip { sensor: "skin", trip_c: 27.0, release_c: 25.0, throttled_watts: 0 }
+  frames: List<FrameWork> = [
+    FrameWork { computing: 10, graphics: 5, count: 20 },
+    FrameWork { computing: 0, graphics: 0, count: 20 },
+  ]
+  played = play(tiny_handset(), Governor { zones: [:trip(trip)] }, [
+    Phase { seconds: 200, fps: 10, frames },
+  ])
+
+  // It tripped, was released and tripped again, so the case went down to 25 °C and back to 27 °C.
+  expect played.outcome.allowance_swings > 1
+  expect played.outcome.case_ripple_c >= 1.9
+}
+
 test "a peak between two whole seconds is caught" {
   var handset = tiny_handset()
   handset.stores["chip"].joules_per_c = 0.001

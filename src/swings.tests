@@ -23,3 +23,8 @@ test "warming up and then cooling down isn't a swing" (up: List<u8>, down: List<
   values = up.sorted() + [255] + down.sorted().reversed()
   expect measured(values.map(value => Int(value))) == (0, 0.0)
 }
+
+test "a swing within a deeper dip doesn't hide it" {
+  expect measured([9, 5, 7, 1, 9]) == (2, 8.0)
+  expect measured([9, 1, 5, 3, 9]) == (2, 8.0)
+}
