@@ -1,6 +1,6 @@
 // A slow, plain model of a whole run, from the rules in README.md and NOTES.md. It keeps every
 // temperature and every frame, and looks stores up by name. Of the real code, it uses just the
-// playback of frames, the order of sharing and the measure of swings, which have their own tests.
+// playback of frames, the order of sharing and the count of swings, which have their own tests.
 import ./frames { Frame, Tally }
 import ./handset { Level, Role, Watts }
 import ./setups { Setup }
@@ -290,6 +290,15 @@ fn Model.step(edit self, step: Int, is_last: Bool) -> Step {
 
 fn highest(values: [F64]) -> F64 { values.max() else panic("there's a value") }
 
+// The most that the case ever was below both an earlier and a later temperature, from 0.1 °C up.
+fn ripple(case_c: [F64]) -> F64 {
+  deepest = highest(List.filled_by(case_c.size, at => {
+    min(highest(case_c[..at + 1]), highest(case_c[at..])) - case_c[at]
+  }))
+
+  if deepest >= 0.1 { deepest } else { 0.0 }
+}
+
 fn expect_same_second(second: Second, steps: [Step], start_case_c: F64) {
   last = steps[99]
   expect second.speeds == last.speeds
@@ -320,10 +329,9 @@ fn expect_same_run(setup: Setup) {
     expect_same_second(second, steps[100 * i..100 * i + 100], start_case_c)
   }
 
-  var allowance = Swings(500.0), case = Swings(0.1)
+  var allowance = Swings(500.0)
   for step in steps {
     if step.milliwatts is some(milliwatts) { allowance.add(F64(milliwatts)) }
-    case.add(step.case_c)
   }
 
   outcome = played.outcome
@@ -331,7 +339,7 @@ fn expect_same_run(setup: Setup) {
   expect outcome.has_shut_down == not model.is_on
   expect outcome.charged_milliwatt_hours == (room - model.battery_room) / 3_600_000_000
   expect outcome.allowance_swings == allowance.count
-  expect outcome.case_ripple_c.is_near(case.deepest, 1e-9)
+  expect outcome.case_ripple_c.is_near(ripple(steps.map(step => step.case_c)), 1e-9)
 }
 
 // A quick `stet test` tries few inputs for a slow test, so these seeds are always tried.

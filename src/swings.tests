@@ -28,3 +28,20 @@ test "a swing within a deeper dip doesn't hide it" {
   expect measured([9, 5, 7, 1, 9]) == (2, 8.0)
   expect measured([9, 1, 5, 3, 9]) == (2, 8.0)
 }
+
+type Height = Int where 0 <= it <= 12
+
+test "the depth is the most that any value is below both an earlier and a later one" (
+  values: List<Height>,
+) {
+  var deepest = 0
+  for at, low in values {
+    for before in values[..at] {
+      for after in values[at + 1..] { deepest = max(deepest, min(before, after) - low) }
+    }
+  }
+
+  (count, depth) = measured(values.map(value => Int(value)))
+  expect depth == if deepest >= 2 { F64(deepest) } else { 0.0 }
+  expect (count > 0) == (deepest >= 2)
+}
