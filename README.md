@@ -33,7 +33,8 @@ if output was lost.
 - Only a frame that waits its turn is rounded. Each processor takes it up on its next 1/fps of a
   cycle, so its finish is rounded up by a microsecond at most.
 - **Swings** counts how often the allowance fell by 0.5 W or more and then rose by as much.
-  **Ripple** is the deepest such dip in the case temperature, from 0.1 °C up.
+  **Ripple** is the most that the case temperature fell and then rose again, from 0.1 °C up,
+  whatever smaller swings it had on the way.
 - A governor is **safe** if the case never passed its limit and the phone never shut down. The safe
   one with the fewest late and dropped frames is recommended.
 

@@ -45,7 +45,7 @@ pub data Outcome {
   frames: Tally,
   peak_case_c: F64,
   allowance_swings: Size,
-  case_ripple_c: F64,  // This is the depth of the deepest swing in the case temperature.
+  case_ripple_c: F64,  // This is the depth of the deepest dip in the case temperature.
   has_shut_down: Bool,
   charged_milliwatt_hours: Int,
 }
