@@ -70,6 +70,28 @@ test "a case that starts over the limit fails, and a study with no frames has no
   })
 }
 
+test "a case that settles just at the limit is safe" with scenarios {
+  with_tool(() => {
+    // 1.95 W through 0.13 W/°C is a rise of 15 °C. The cover's panel cools better than the air.
+    write_file(
+      "level.json",
+      `
+        {"handset": {
+          "case_limit_c": 40, "shutdown_c": 110, "links": [], "sensors": {},
+          "stores": {"back": {"joules_per_c": 10, "air_watts_per_c": 0.13, "background_watts": 1.95, "is_case": true}},
+          "cover": {"back": {"joules_per_c": 1, "contact_watts_per_c": 1, "air_watts_per_c": 1}},
+          "computing": PART, "graphics": PART, "charging": PART
+        },
+        "governors": {"only": {}},
+        "scenarios": {"rest": {"air_c": 25, "phases": [{"seconds": 3600}]}}}
+        `.replace("PART", `{"store": "back", "levels": [{"speed": 0, "watts": 0}]}`),
+    )
+    report = run_command("compare level.json").stdout
+    expect report.contains(" 40.0\n") and report.ends_with("\nRecommended: only\n")
+    expect not run_command("timeline level.json -s rest").stdout.contains("!\n")
+  })
+}
+
 test "the timeline shows the limit broken only in the cover" with scenarios {
   with_tool(() => {
     expect not run_command("timeline tiny.json -s game").stdout.contains("!!")
