@@ -1,3 +1,5 @@
+import random
+
 fn Network.heat_for(edit self, seconds: Int, watts: [F64]) {
   for _ in 0..seconds * steps_per_second { @step(watts) }
 }
@@ -24,6 +26,39 @@ test "a tiny store with a strong link warms without ringing" {
     network.step([5.0, 0.0])
     expect before < network.celsius(0) < 26.1
   }
+}
+
+// Heats one end of a made-up chain, whose other end meets the air. Its numbers are round ones, as
+// a person would write them, and the last store should settle at a whole number of degrees.
+fn expect_to_settle_from_below(seed: u64) {
+  var rng = random.new(seed)
+  (air_c, rise_c, to_air) = (rng.below(40), 1 + rng.below(30), 10 + rng.below(90))
+  last = rng.below(3)
+  stores = List.filled_by(last + 1, i => Store {
+    capacity: F64(1 + rng.below(20)) / 10.0,
+    to_air: if i == last { F64(to_air) / 100.0 } else { 0.0 },
+  })
+
+  links = List.filled_by(last, i => {
+    Link { from: i, to: i + 1, conductance: F64(2 + rng.below(20)) / 10.0 }
+  })
+
+  watts = List.filled_by(last + 1, i => if i == 0 { F64(rise_c * to_air) / 100.0 } else { 0.0 })
+  var network = Network(stores, links, F64(air_c)), peak = F64(air_c)
+  for _ in 0..3000 * steps_per_second {
+    network.step(watts)
+    peak = max(peak, network.celsius(last))
+  }
+
+  expect F64(air_c + rise_c) - 1e-9 <= peak <= F64(air_c + rise_c)
+}
+
+test "the first chains never pass the temperature that they settle at" {
+  expect_to_settle_from_below(u64(each(0..100)))
+}
+
+test "no chain passes the temperature that it settles at" (seed: u64) {
+  expect_to_settle_from_below(seed)
 }
 
 type Place = Int where 0 <= it <= 3
