@@ -4,7 +4,8 @@
 - **What is the case temperature inside a cover?** We take the hottest of the phone's own case
   stores, and not the cover's cooler outside. That is the stricter reading.
 - **Does a brief excess break the limit?** We say yes: one step above it is enough. Reaching the
-  limit exactly is allowed.
+  limit exactly is allowed, and so is settling at it. But if the case is still climbing, and lands
+  exactly on the limit in its hottest step, rounding decides. We allow no margin for that.
 - **Which safe governor is the best?** The spec doesn't say. We take the one that misses the fewest
   frames. Charging only breaks ties, so a governor that charges slowly can win.
 - **Does the allowance cover leakage?** We say no. It covers the watts that are listed for each

@@ -1,7 +1,9 @@
 // Steps temperatures through a network of heat stores.
 //
 // Each step is a backward Euler step. Unlike the forward kind, it can't overshoot or ring however
-// small a store is, so an oscillation in a report never comes from the solver.
+// small a store is, so an oscillation in a report never comes from the solver. It solves for each
+// temperature's change, which dies away as the flows balance. Solving for the temperature itself
+// would repeat the same rounding at every step, and could carry it past where it should settle.
 
 pub const step_ms = 10
 pub const steps_per_second = 1000 / step_ms
@@ -16,11 +18,13 @@ pub data Link { from: Size, to: Size, conductance: Conductance }
 pub type Network {
   air_celsius: F64,
   stores: List<Store>,
-  // Row i says how much each store's load adds to store i's next rise.
+  links: List<Link>,
+  // Row i says how much a watt of each store's load warms store i in a step.
   response: List<List<F64>>,
   // How far each store is above the air, in °C.
   rises: List<F64>,
-  // Working space for `step`, which is kept so that a step allocates nothing.
+  // The watts that each store gains, less those that it loses. This is working space for `step`,
+  // which is kept so that a step allocates nothing.
   loads: List<F64>,
   // The temperatures at the start, and after each step since. Only proofs have this.
   pub readonly history: ProofOnly<List<List<F64>>>,
@@ -50,6 +54,7 @@ pub fn Network.new(stores: [Store], links: [Link], air_celsius: F64) -> Network 
     history: proof_only([above(air_celsius, rises)]),
     air_celsius,
     stores: copy stores,
+    links: copy links,
     response: inverse(balance),
     rises,
     loads: List.filled(stores.size, 0.0),
@@ -67,14 +72,17 @@ pub fn Network.step(edit self, watts: [F64]) {
   require watts.size == @stores.size
   claim identical(@history, old @history + [@temperatures()])
 
-  for i, store in @stores {
-    @loads[i] = store.capacity / step_seconds * @rises[i] + watts[i]
+  for i, store in @stores { @loads[i] = watts[i] - store.to_air * @rises[i] }
+  for link in @links {
+    flow = link.conductance * (@rises[link.from] - @rises[link.to])
+    @loads[link.from] -= flow
+    @loads[link.to] += flow
   }
 
   for i, row in @response {
-    var rise = 0.0
-    for j, weight in row { rise += weight * @loads[j] }
-    @rises[i] = rise
+    var change = 0.0
+    for j, weight in row { change += weight * @loads[j] }
+    @rises[i] += change
   }
 
   @history = proof_only(@history + [above(@air_celsius, @rises)])
