@@ -61,6 +61,13 @@ test "no chain passes the temperature that it settles at" (seed: u64) {
   expect_to_settle_from_below(seed)
 }
 
+test "a store that has cooled for long enough is exactly at the air's temperature" {
+  var network = Network([Store { capacity: 1.0, to_air: 0.5 }], [], 0.0)
+  network.heat_for(10, [2.0])
+  network.heat_for(3600, [0.0])
+  expect network.celsius(0) == 0.0
+}
+
 type Place = Int where 0 <= it <= 3
 
 test "heat is neither made nor lost, and no store gets colder than the air" (
