@@ -90,3 +90,19 @@ test "heat is neither made nor lost, and no store gets colder than the air" (
   for i, store in stores { held += store.capacity * network.celsius(i) }
   expect (held + lost).is_near(given, given * 1e-8)
 }
+
+test "no store's rise gets so small that arithmetic on it is slow" (
+  stores: [Store; 4],
+  joins: List<(Place, Place, Conductance)>,
+  heating: [u8; 4],
+) {
+  links = joins.map(((from, to, conductance)) => Link { from, to, conductance })
+  var network = Network(stores, links, 0.0)
+  network.step(heating.map(watts => F64(watts)))
+  for _ in 0..10 * steps_per_second {
+    network.step([0.0; 4])
+
+    // A step multiplies rises by small weights, and those products mustn't be subnormal either.
+    expect network.rises.all(rise => rise == 0.0 or rise * rise >= F64.smallest_normal())
+  }
+}
