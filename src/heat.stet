@@ -9,6 +9,9 @@ pub const step_ms = 10
 pub const steps_per_second = 1000 / step_ms
 const step_seconds = F64(step_ms) / 1000.0
 
+// A smaller rise counts as none. It would sink on to subnormal numbers, which are very slow.
+const least_rise_c = 1e-100
+
 pub type Capacity = F64 where 0.001 <= it <= 100_000.0, "must be 0.001 to 100000"  // J/°C
 pub type Conductance = F64 where 0.0 <= it <= 1000.0, "must be 0 to 1000"          // W/°C
 
@@ -82,7 +85,8 @@ pub fn Network.step(edit self, watts: [F64]) {
   for i, row in @response {
     var change = 0.0
     for j, weight in row { change += weight * @loads[j] }
-    @rises[i] += change
+    rise = @rises[i] + change
+    @rises[i] = if rise.abs() < least_rise_c { 0.0 } else { rise }
   }
 
   @history = proof_only(@history + [above(@air_celsius, @rises)])
