@@ -313,6 +313,13 @@ fn Phone.start_step(edit self) {
 }
 
 fn Phone.draw(edit self, start: Instant, end: Instant) {
+  // The processors run at the very levels that were fitted to the allowance.
+  claim before Renderer.draw(_, _, _, computing, graphics) {
+    old @decision is some(decision)
+      and computing == (old @handset).computing.levels[decision.levels[0]].speed
+      and graphics == (old @handset).graphics.levels[decision.levels[1]].speed
+  }
+
   if @decision is some(decision) {
     computing = decision.speed(@handset, :computing)
     busy = @renderer.draw(start, end, computing, decision.speed(@handset, :graphics))
@@ -322,8 +329,16 @@ fn Phone.draw(edit self, start: Instant, end: Instant) {
 }
 
 fn Phone.finish_step(edit self) {
+  // The levels that give off heat, and the charger's speed, are those that fit the allowance.
   claim before Body.step(_, levels, _) {
-    old @decision is some(decision) and keeps_allowance(old @handset, levels, decision.milliwatts)
+    old @decision is some(decision)
+      and levels == decision.levels
+      and keeps_allowance(old @handset, levels, decision.milliwatts)
+  }
+
+  claim before work.spend(_, speed, _) {
+    old @decision is some(decision)
+      and speed == (old @handset).charging.levels[decision.levels[2]].speed
   }
 
   claim @ticks_done == 0 and @steps_since(old self) == 1
