@@ -16,9 +16,10 @@ pub data Verdict { entries: List<Entry>, recommended: Size? }
 pub fn judge(study: Study) -> Verdict {
   claim result.entries.size == study.governors.size
 
-  // Each governor has an entry under its own name, with the results of its own runs.
+  // Each governor has an entry under its own name, with the results of all of its own runs.
   claim every i, entry in result.entries {
     entry.governor == study.governors.keys()[i]
+      and is_complete(entry.trials, study)
       and is_record_of(entry.trials, study, study.governors.values()[i])
   }
 
