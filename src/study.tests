@@ -86,6 +86,11 @@ test "each end of a range is accepted, and the number beyond it is refused" {
     (`"speed": 3600`, `"speed": N`, ["0", "1", "1000000", "1000001"]),
     (`"hot": {}`, `"hot": {"max_watts": N}`, ["-0.001", "0", "1000", "1000.001"]),
     (`"hot": {}`, `"hot": {"headroom_percent": N}`, ["-1", "0", "100", "101"]),
+    (
+      `"hot": {}`,
+      `"hot": {"sharing": {"type": "weighted", "computing": N, "graphics": 1, "charging": 1}}`,
+      ["0", "1", "1000", "1001"],
+    ),
     (`"seconds": 40`, `"seconds": N`, ["0", "1", "1000000", "1000001"]),
     (`"fps": 10`, `"fps": N`, ["0", "1", "1000", "1001"]),
     (`"computing": 12`, `"computing": N`, ["-0.000001", "0", "100000", "100000.000001"]),

@@ -62,3 +62,8 @@ test "one hot second shows in a long run, even in a last column that's short" {
   seconds = List.filled(120, second(Tally {}, 0.0, 30.0)) + [second(Tally {}, 0.0, 38.0)]
   expect format("game", [lane("a", seconds)], 30.0, 37.0).ends_with("  {"▁".repeat(40)}!\n")
 }
+
+test "a value gets the nearest bar, at either end of its scale" {
+  scale = Scale { low: 30.0, high: 37.0 }
+  expect [30.001, 30.49, 30.51, 36.49, 36.51].map(value => scale.bar(value)).join("") == "▁▁▂▇█"
+}
