@@ -1,6 +1,12 @@
 # Notes
 
 ## Open questions about the spec
+- **Does heat that reaches the case after a scenario ends count?** We say no: a run ends with its
+  last phase. After a minute of the example's game, flat out, the case is at 28.7 °C, and would go
+  on to 29.3. So with a limit of 29, that governor is recommended unless the scenario ends with a
+  rest. The alternative is to add a rest to every run, until the case stops warming.
+- **Should a case that no part's heat can reach be refused?** We accept it, and a link from a store
+  to itself too, which does nothing. So a slip in `links` can make every governor look safe.
 - **What is the case temperature inside a cover?** We take the hottest of the phone's own case
   stores, and not the cover's cooler outside. That is the stricter reading.
 - **Does a brief excess break the limit?** We say yes: one step above it is enough. Reaching the
@@ -12,9 +18,13 @@
   level. Leakage and background heat come on top, and a governor only notices them by its sensors.
 - **Is the microsecond of rounding for each frame, or for a whole backlog?** We say for each frame.
   It's under 1/fps of a cycle, and only adds up in an unbroken backlog where the slower processor or
-  the rate keeps changing. There it can turn an exact tie into a late or dropped frame.
+  the rate keeps changing. There it can turn an exact tie into a late or dropped frame. At 60 fps,
+  1000 MHz of computing and 900 of graphics, take frames of 20 megacycles of graphics, 15 of
+  computing and 11.5 of graphics in turn. Every third would be just on time, and we show none so.
+  Rounding down would keep such ties, but could pass a frame that's a hair late.
 - **Must a steady load be on time behind an earlier backlog?** We say no. A level that's just fast
-  enough has no time to catch up, so frames that begin behind stay late.
+  enough has no time to catch up, so frames that begin behind stay late. With no headroom, a game
+  that starts between two of the governor's decisions can have no frame on time at all.
 
 ## Rules that must always hold
 1. A governor that breaks the case limit in any scenario, in open air or in the cover, is never
@@ -29,7 +39,6 @@
 
 ## Other rules
 - Heat moves in steps of 10 ms, so sensor delays and governor periods are multiples of 10 ms.
-- A run ends with its last phase. To see heat soak out to the case afterward, end with a rest.
 - Frames that are unfinished when a run ends are dropped.
 - A phone that shuts down stays off, drops its remaining frames, and has no speeds in a trace.
 - The start counts toward the case limit, so air that's above it rules every governor out. Shutdown
@@ -43,6 +52,7 @@
 - A `pi` zone's integral rests only while its allowance is at nothing or at the most. It still winds
   up under a light load just below the target, as a real one does.
 - A swing that a change of workload causes counts like any other.
+- A timeline's bar is the nearest of eight heights, so a full one means at least 93% on time.
 - A peak is shown rounded up, so one that's over the limit never looks equal to it.
 - A study with an unknown field, a repeated name or a number out of range is refused. The ranges are
   far beyond any phone, and keep the arithmetic finite: up to 1,000 W, 1,000 fps and 1,000,000 s a

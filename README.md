@@ -40,7 +40,8 @@ if output was lost.
 
 ## Writing a study
 A study is one JSON file with a `handset`, named `governors` and named `scenarios`. Start from a
-copy of [examples/ember.json](examples/ember.json). Below, `=` gives a default.
+copy of [examples/ember.json](examples/ember.json). End a scenario with a rest, or heat that's still
+on its way to the case isn't counted. Below, `=` gives a default.
 
 | Handset | |
 |-|-|
@@ -89,20 +90,20 @@ Proved, for every run that finishes:
   Within a step of heat in its own phase, a frame with none behind it gets exactly the processors'
   speed, and is shown as soon as that's enough. Deadlines are only tested, and so is whether a frame
   ends up on time, late or dropped.
-- **Levels.** Frames are drawn, and the battery is charged, only at listed speeds. In each step,
-  every part is at one of its listed levels, and their listed watts fit the allowance and
-  `max_watts`, unless all are at their lowest. Dividing an allowance holds no part below its request
+- **Levels.** In each step, every part is at one of its listed levels, and their listed watts fit
+  the allowance and `max_watts`, unless all are at their lowest. Frames are drawn, and the battery
+  is charged, at just those levels' speeds. Dividing an allowance holds no part below its request
   if its next level would fit. Working out the allowance and the requests is only tested.
 
 Only tested:
 - **Whole runs,** against a plain model in src/model.tests, on made-up phones with four stores and
   runs of a few seconds. It has to match every figure of every second. That covers which store each
   part heats, leakage, the cover, sensor delays, a governor's period, the control laws, headroom,
-  charging, and that every governor gets the frames that the seed chooses.
+  charging, ripple, and that every governor gets the frames that the seed chooses.
 - **That heat is neither made nor lost,** in the bare network and through whole runs, and that it
-  follows the textbook curves.
+  follows the textbook curves. A steadily heated case doesn't pass the temperature it settles at.
 - **That a steady load never misses a frame** if the levels can carry it, with loads that are within
   a cycle of that limit.
-- The order of sharing, oscillation, jitter, and all reading and printing.
+- The order of sharing, the count of swings, jitter, and all reading and printing.
 
 Checked at run time: a study's ranges and names, when it's read.
