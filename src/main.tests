@@ -235,3 +235,55 @@ test "a governor that is just fast enough can be recommended" with scenarios {
     expect run_command("compare round.json") == CommandResult { stdout: round_report }
   })
 }
+
+// A study with the governor "g" and the scenario "game". Its phone has the stores "chip" and
+// "back", and any others that are given.
+fn wired_study(
+  links: [(Str, Str, F64)],
+  more_stores: [Str] = [],
+  graphics_store: Str = "chip",
+  phases: [Str] = [`{"seconds": 3, "fps": 50, "frames": [{"computing": 10, "graphics": 5}]}`],
+) -> Text {
+  written_links = links.map(((from, to, watts_per_c)) => {
+    "\{\"from\": \"{from}\", \"to\": \"{to}\", \"watts_per_c\": {watts_per_c}}"
+  })
+
+  `
+    {"handset": {
+      "case_limit_c": 44, "shutdown_c": 110, "sensors": {},
+      "stores": {"chip": {"joules_per_c": 0.5}, "back": {"joules_per_c": 2, "air_watts_per_c": 0.25, "is_case": true}STORES},
+      "links": [LINKS],
+      "cover": {"back": {"joules_per_c": 1, "contact_watts_per_c": 0.5, "air_watts_per_c": 0.25}},
+      "computing": {"store": "chip", "levels": [{"speed": 1000, "watts": 1.3}]},
+      "graphics": {"store": "GRAPHICS", "levels": [{"speed": 500, "watts": 2}]},
+      "charging": {"store": "back", "levels": [{"speed": 0, "watts": 0}]}
+    },
+    "governors": {"g": {}},
+    "scenarios": {"game": {"air_c": 25, "phases": [PHASES]}}}
+    `
+    .replace("STORES", more_stores.map(store => ", {store}").join(""))
+    .replace("LINKS", written_links.join(", "))
+    .replace("GRAPHICS", graphics_store)
+    .replace("PHASES", phases.join(", "))
+}
+
+fn expect_every_command_refuses(study_json: Str, message: Str) {
+  with_tool(() => {
+    write_file("study.json", study_json)
+    for command in [
+      "compare study.json",
+      "timeline study.json --scenario game",
+      "trace study.json --governor g --scenario game",
+    ] {
+      expect run_command(command)
+        == CommandResult { exit_code: 2, stderr: "warmphone: {message}\n" }
+    }
+  })
+}
+
+test "every command refuses a link from a store to itself" with scenarios {
+  expect_every_command_refuses(
+    wired_study([("chip", "back", 0.5), ("chip", "chip", 0.2)]),
+    "handset.links[1]: runs from a store to itself",
+  )
+}

@@ -3,6 +3,7 @@ import json { Json }
 import ./governor { Governor }
 import ./handset { Handset }
 import ./simulation { Scenario }
+import ./wiring { Slip }
 
 pub data Study { handset: Handset, governors: Map<Text, Governor>, scenarios: Map<Text, Scenario> }
   where not governors.is_empty(), "needs at least one governor",
@@ -31,7 +32,15 @@ pub fn parse(text: Str) -> Study {
     }
   }
 
+  wiring.check(study.handset) catch slip { fail Invalid { message: describe(slip) } }
+
   study
+}
+
+fn describe(slip: Slip) -> Text {
+  match slip {
+    :self_link(i) => "handset.links[{i}]: runs from a store to itself"
+  }
 }
 
 pub fn Study.governor(self, name: Str) -> read Governor {

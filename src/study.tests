@@ -48,6 +48,12 @@ test "a store that isn't listed is refused wherever it's named" {
   expect complaint(sound, unsound) == `handset.` + place + `: there's no store named "x"`
 }
 
+test "a link from a store to itself is refused, whatever it conducts" {
+  link = `{"from": "back", "to": "back", "watts_per_c": ` + each("0", "0.2") + "}"
+  expect complaint(`"links": [`, `"links": [` + link + ", ")
+    == "handset.links[0]: runs from a store to itself"
+}
+
 test "a study with nothing to run is refused" {
   expect complaint(`[{"speed": 0, "watts": 0}, {"speed": 3600, "watts": 1}]`, "[]")
     == "handset.charging.levels: needs at least one level"
