@@ -54,6 +54,16 @@ on its way to the case isn't counted. Below, `=` gives a default.
 | `computing`, `graphics`, `charging` | The `store` that it heats, `leak_doubles_every_c` = 25, and `levels`, slowest first. |
 | a level | `speed` (MHz, or mW into the battery), `watts` of heat while busy, `leak_watts` = 0 at 25 °C, busy or not. |
 
+Two stores are **joined** if they're the same store, or if a chain of links, each above 0 W/°C, runs
+between them. A link works both ways. The air and the cover join nothing. Every command refuses a
+study, and names the link, the part or the store, if:
+- a link runs from a store to itself, whatever its `watts_per_c`
+- a part's store is joined to no store of the case, even if the part gives off no heat
+- a store of the case is joined to no part's store
+
+A link of 0 W/°C is accepted. So is a lone store that holds no part and isn't of the case, and a
+phone in two pieces that each have a part and a case.
+
 | Governor | |
 |-|-|
 | `period_ms` = 100 | How often it decides. |

@@ -4,6 +4,7 @@ import ./fixtures { tiny_study_json }
 
 const tiny_report: Str = embed "../test/tiny.report"
 const round_report: Str = embed "../test/round.report"
+const example_json: Str = embed "../examples/ember.json"
 
 fn with_tool(scene: fn()) {
   scenarios.run(main, autostart: false, files: [("tiny.json", tiny_study_json())], scene)
@@ -152,13 +153,16 @@ fn round_study(governors: Str, phases: [Str]) -> Text {
     .replace("PHASES", phases.join(", "))
 }
 
-fn expect_trace(governor: Str, phases: [Str], rows: [Str]) {
+fn trace_of(rows: [Str]) -> CommandResult {
   header = "second,case_c,hottest_c,allowance_watts,heat_watts,"
     + "computing_mhz,graphics_mhz,charging_mw,on_time,late,dropped"
+  CommandResult { stdout: "{header}\n{rows.join("\n")}\n" }
+}
+
+fn expect_trace(governor: Str, phases: [Str], rows: [Str]) {
   with_tool(() => {
     write_file("round.json", round_study(`{"g": ` + governor + "}", phases))
-    expect run_command("trace round.json --governor g --scenario game")
-      == CommandResult { stdout: "{header}\n{rows.join("\n")}\n" }
+    expect run_command("trace round.json --governor g --scenario game") == trace_of(rows)
   })
 }
 
@@ -286,4 +290,64 @@ test "every command refuses a link from a store to itself" with scenarios {
     wired_study([("chip", "back", 0.5), ("chip", "chip", 0.2)]),
     "handset.links[1]: runs from a store to itself",
   )
+}
+
+test "every command refuses a part that only a link of 0 ties to the case" with scenarios {
+  expect_every_command_refuses(
+    wired_study(
+      [("chip", "back", 0.5), ("gpu", "chip", 0.0)],
+      more_stores: [`"gpu": {"joules_per_c": 0.5, "air_watts_per_c": 0.1}`],
+      graphics_store: "gpu",
+    ),
+    "handset.graphics: no links above 0 W/°C join its store to the case",
+  )
+}
+
+test "every command refuses a store of the case that only background heat warms" with scenarios {
+  expect_every_command_refuses(
+    wired_study([("chip", "back", 0.5), ("rim", "screen", 0.8)], more_stores: [
+      `"rim": {"joules_per_c": 1}`,
+      `"screen": {"joules_per_c": 2, "air_watts_per_c": 0.1, "background_watts": 0.5, "is_case": true}`,
+    ]),
+    "handset.stores.screen: no links above 0 W/°C join it to a part's store",
+  )
+}
+
+test "the example is refused with a link mistyped" with scenarios {
+  expect_every_command_refuses(
+    example_json.replace(`"from": "board", "to": "frame"`, `"from": "board", "to": "board"`),
+    "handset.links[3]: runs from a store to itself",
+  )
+}
+
+test "the example is refused without the link to its screen" with scenarios {
+  expect_every_command_refuses(
+    example_json.replace(`{"from": "frame", "to": "screen", "watts_per_c": 0.8},`, ""),
+    "handset.stores.screen: no links above 0 W/°C join it to a part's store",
+  )
+}
+
+test "a link of 0, links that are written backward and a lone store are accepted" with scenarios {
+  with_tool(() => {
+    links = [("back", "board", 0.5), ("chip", "back", 0.0), ("board", "chip", 0.4)]
+    stores = [`"board": {"joules_per_c": 1}`, `"room": {"joules_per_c": 1, "air_watts_per_c": 1}`]
+    write_file("study.json", wired_study(links, stores))
+    expect run_command("trace study.json --governor g --scenario game") == trace_of([
+      "1,25.03,27.36,3.300,1.650,1000,500,0,50,0,0",
+      "2,25.18,28.74,3.300,1.650,1000,500,0,50,0,0",
+      "3,25.41,29.71,3.300,1.650,1000,500,0,50,0,0",
+    ])
+  })
+}
+
+test "a phone in two pieces that each have a part and a case is accepted" with scenarios {
+  with_tool(() => {
+    lid = `"lid": {"joules_per_c": 1.5, "air_watts_per_c": 0.2, "is_case": true}`
+    write_file("study.json", wired_study([("chip", "back", 0.5)], [lid], graphics_store: "lid"))
+    expect run_command("trace study.json --governor g --scenario game --cover") == trace_of([
+      "1,25.62,25.85,3.300,1.650,1000,500,0,50,0,0",
+      "2,26.17,26.26,3.300,1.650,1000,500,0,50,0,0",
+      "3,26.65,26.65,3.300,1.650,1000,500,0,50,0,0",
+    ])
+  })
 }

@@ -40,6 +40,8 @@ pub fn parse(text: Str) -> Study {
 fn describe(slip: Slip) -> Text {
   match slip {
     :self_link(i) => "handset.links[{i}]: runs from a store to itself"
+    :cut_off_part(role) => "handset.{role.name}: no links above 0 W/°C join its store to the case"
+    :cut_off_case(name) => "handset.stores.{name}: no links above 0 W/°C join it to a part's store"
   }
 }
 

@@ -84,7 +84,11 @@ test "each end of a range is accepted, and the number beyond it is refused" {
   (sound, field, ends) = each(
     (`"air_c": 30`, `"air_c": N`, ["-50.1", "-50", "200", "200.1"]),
     (`"joules_per_c": 2`, `"joules_per_c": N`, ["0.0009", "0.001", "100000", "100001"]),
-    (`"watts_per_c": 0.5`, `"watts_per_c": N`, ["-0.1", "0", "1000", "1000.1"]),
+    (
+      `"links": [`,
+      `"links": [{"from": "chip", "to": "back", "watts_per_c": N}, `,
+      ["-0.1", "0", "1000", "1000.1"],
+    ),
     (`"watts_per_c": 1}`, `"watts_per_c": N}`, ["-0.1", "0", "1000", "1000.1"]),
     (`"delay_ms": 0`, `"delay_ms": N`, ["-10", "0", "3600000", "3600010"]),
     (`"delay_ms": 0`, `"delay_ms": 0, "resolution_c": N`, ["0.0009", "0.001", "100", "100.1"]),
