@@ -13,11 +13,11 @@ Build it with `stet build`, which writes tmp/main.
 `compare` prints a table for each run, and the verdict. `trace` prints one run as CSV, with a row
 for each second. `timeline` draws a scenario, as in these two of the example's governors:
 
-    burst     on time  █████████████▃▁▁▁▁▁▄██▂▁▁▁▁▁▅█▇▁▁▁▁▁▁▆█▆▁▁▁▁▁▁██▅▁▁▁▁▁▂██▃▁▁
+    burst     on time  █████████████▃▁▁▁▁▁▄██▂▁▁▁▁▁▅█▇▁▁▁▁▁▁▆█▆▁▁▁▁▁▁▇█▅▁▁▁▁▁▂██▃▁▁
               heat     ▇▇▇▇▇▇▇▇▇▇▇▇▇▄▃▃▃▃▃▄▇▇▃▃▃▃▃▃▅▇▇▃▃▃▃▃▃▆▇▆▃▃▃▃▃▃▇▇▅▃▃▃▃▃▃▇▇▄▃▃
               case     ▂▂▃▃▄▄▅▅▆▆▇▇▇█▇▇▇▇▇▇▇▇█▇▇▇▇▇▇▇██▇▇▇▇▇▇▇██▇▇▇▇▇▇▇██▇▇▇▇▇▇▇█▇▇
 
-    smooth    on time  ████████████████████████████████████▇▇▇▆▇▆▇▇▇▇▆▆▆▆▇▇▇▆▆▆▆▆▇▇
+    smooth    on time  ██████████████████████████▇█▇▇▇█▇▇▇█▇▇▇▆▇▆▇▇▇▇▆▆▆▆▇▇▇▆▆▆▆▆▇▇
               heat     ▅▅▅▅▅▅▅▅▅▅▅▅▅▅▅▅▅▅▅▅▅▅▅▅▅▅▄▄▄▄▄▄▄▄▄▄▄▄▄▄▄▄▄▄▄▄▄▄▄▄▄▄▄▄▄▄▄▄▄▄
               case     ▁▂▂▂▃▃▃▄▄▄▄▅▅▅▅▅▆▆▆▆▆▆▇▇▇▇▇▇▇▇▇▇▇▇▇▇▇▇▇▇▇▇▇▇▇▇▇▇▇▇▇▇▇▇▇▇▇▇▇▇
 
@@ -32,6 +32,7 @@ if output was lost.
   exactly when megacycles × fps is at most the MHz, for both processors.
 - Only a frame that waits its turn is rounded. Each processor takes it up on its next 1/fps of a
   cycle, so its finish is rounded up by a microsecond at most.
+- In a timeline's `on time` row, a column is `█` only if at least 99% of its frames were on time.
 - **Swings** counts how often the allowance fell by 0.5 W or more and then rose by as much.
   **Ripple** is the most that the case temperature fell and then rose again, from 0.1 °C up,
   whatever smaller swings it had on the way.

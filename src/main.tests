@@ -351,3 +351,62 @@ test "a phone in two pieces that each have a part and a case is accepted" with s
     ])
   })
 }
+
+// A phase in which one frame in every `cycle` takes 1.1 of its interval, and the rest take 0.2.
+fn stutter(seconds: Int, fps: Int, cycle: Int) -> Text {
+  (heavy, light, graphics) = (1100.0 / F64(fps), 200.0 / F64(fps), 100.0 / F64(fps))
+  """
+    \{"seconds": {seconds}, "fps": {fps}, "frames": [
+      \{"computing": {heavy}, "graphics": {graphics}},
+      \{"computing": {light}, "graphics": {graphics}, "count": {cycle - 1}}]}
+    """
+}
+
+test "a second's bar is full with one late frame in a hundred, and not with two" with scenarios {
+  with_tool(() => {
+    phases: List<Str> = [
+      `{"seconds": 1, "fps": 100, "frames": [{"computing": 2, "graphics": 1}]}`,
+      stutter(seconds: 1, fps: 100, cycle: 100),
+      stutter(seconds: 1, fps: 100, cycle: 50),
+      stutter(seconds: 1, fps: 100, cycle: 15),
+      stutter(seconds: 1, fps: 100, cycle: 10),
+      stutter(seconds: 1, fps: 100, cycle: 4),
+      `{"seconds": 1}`,
+    ]
+
+    write_file("study.json", wired_study([("chip", "back", 0.5)], phases: phases))
+    stdout = """
+      game, open air: 7 s, at 1 s a column
+      Bars show 0 to 100% on time (█ is 99% or more), 0 to 1.0 W of heat, and a case at 25 to 44 °C (! is over).
+
+      g  on time  ██▇▇▇▆·
+         heat     ▆▆▆▆▇█▁
+         case     ▁▁▁▁▁▁▁
+
+      """
+    expect run_command("timeline study.json --scenario game") == CommandResult { stdout }
+  })
+}
+
+test "a column of two seconds is full at 99% of its frames, and not at 98.75%" with scenarios {
+  with_tool(() => {
+    phases: List<Str> = [
+      stutter(seconds: 20, fps: 50, cycle: 100),
+      stutter(seconds: 20, fps: 50, cycle: 50),
+      stutter(seconds: 20, fps: 40, cycle: 80),
+      `{"seconds": 2, "fps": 50, "frames": [{"computing": 4, "graphics": 2}]}`,
+    ]
+
+    write_file("study.json", wired_study([("chip", "back", 0.5)], phases: phases))
+    stdout = """
+      game, cover: 62 s, at 2 s a column
+      Bars show 0 to 100% on time (█ is 99% or more), 0 to 0.7 W of heat, and a case at 25 to 44 °C (! is over).
+
+      g  on time  ██████████▇▇▇▇▇▇▇▇▇▇▇▇▇▇▇▇▇▇▇▇█
+         heat     ███████████████████████████████
+         case     ▁▁▁▁▂▂▂▂▂▂▂▂▂▂▂▂▂▂▂▂▂▂▂▂▂▂▂▂▂▂▂
+
+      """
+    expect run_command("timeline study.json --scenario game --cover") == CommandResult { stdout }
+  })
+}

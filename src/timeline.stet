@@ -5,6 +5,7 @@ import ./handset { Celsius }
 import ./simulation { Run, Second }
 
 const max_columns = 60
+const smooth_percent = 99  // A full bar needs this share of its frames on time.
 const bars: List<Text> = ["▁", "▂", "▃", "▄", "▅", "▆", "▇", "█"]
 
 pub data Lane { governor: Text, run: Run }
@@ -37,7 +38,7 @@ pub fn format(title: Str, lanes: [Lane], air_c: Celsius, limit_c: Celsius) -> Te
 
   """
     {printf.replace_control_chars(title)}: {duration} s, at {seconds_per_column} s a column
-    Bars show 0 to 100% on time, 0 to {heat_scale.high.to_fixed(1)} W of heat, and a case at {case_scale.low} to {limit_c} °C (! is over).
+    Bars show 0 to 100% on time (█ is {smooth_percent}% or more), 0 to {heat_scale.high.to_fixed(1)} W of heat, and a case at {case_scale.low} to {limit_c} °C (! is over).
     {unicode.format_table(rows, [])}
     """
 }
@@ -50,7 +51,9 @@ fn on_time_bar(column: [Second]) -> Str {
   total = column.sum(second => second.frames.total())
   if total == 0 { return "·" }
   on_time = column.sum(second => second.frames.on_time)
-  Scale { low: 0.0, high: F64(total) }.bar(F64(on_time))
+  if on_time * 100 >= total * smooth_percent { return "█" }
+  nearest = Scale { low: 0.0, high: F64(total) }.bar(F64(on_time))
+  if nearest == "█" { "▇" } else { nearest }
 }
 
 fn case_bar(column: [Second], scale: Scale) -> Str {
