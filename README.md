@@ -76,6 +76,9 @@ phone in two pieces that each have a part and a case.
 | type `ramp` | Winds down by `watts_per_second` from `trip_c` up, and winds up from `release_c` down. |
 | type `pi` | `base_watts`, plus `watts_per_c` for each degree below `target_c`, plus `watts_per_c_second` = 0 times the integral of that. |
 
+A level that's just fast enough has no time to catch up on a backlog. So with no headroom
+(`headroom_percent` of 0), a game that starts between two decisions can stay late for good.
+
 | Scenario | |
 |-|-|
 | `air_c` | The temperature of the air, at which the phone starts. |

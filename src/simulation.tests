@@ -57,6 +57,19 @@ test "a level that leaves just enough headroom is the one that's asked for" {
   expect speeds_asked_for(5, 23.81) == [1700, 420, 0]
 }
 
+test "with no headroom, a game that starts between two decisions can stay late for good" {
+  handset = handset_with([1000, 1500, 1700], [420, 900])
+  phases: Phases = [Phase { seconds: 1 }, Phase { ..steady_second(60, 25, 3.5), seconds: 60 }]
+  between = play(handset, Governor { period_ms: 300, headroom_percent: 0 }, phases)
+  expect between.outcome.frames.on_time == 0
+
+  // It's on time if it starts just as the governor decides, and catches up if it has headroom.
+  aligned = play(handset, Governor { period_ms: 500, headroom_percent: 0 }, phases)
+  expect aligned.outcome.frames == Tally { on_time: 3600 }
+  roomy = play(handset, Governor { period_ms: 300, headroom_percent: 5 }, phases)
+  expect roomy.seconds[2].frames == Tally { on_time: 60 }
+}
+
 test "headroom forgets a heavy frame at the end of the next second, even in a rest" {
   light = steady_second(10, 1, 1)
   quiet = each(light, Phase { seconds: 1 })
