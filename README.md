@@ -108,6 +108,12 @@ Proved, for every run that finishes:
   the allowance and `max_watts`, unless all are at their lowest. Frames are drawn, and the battery
   is charged, at just those levels' speeds. Dividing an allowance holds no part below its request
   if its next level would fit. Working out the allowance and the requests is only tested.
+- **Wiring.** No command runs a phone that has a link from a store to itself, a part that's joined
+  to no store of the case, or a store of the case that's joined to no part. The check of the links
+  refuses no other phone. What its message names, and that heat really gets through just where
+  stores are joined, is only tested.
+- **The full bar.** A column's `on time` bar is `█` exactly when it has frames, and at most one in
+  a hundred was late or dropped. Which frames a column has, and every other bar, is only tested.
 
 Only tested:
 - **Whole runs,** against a plain model in src/model.tests, on made-up phones with four stores and
@@ -120,4 +126,4 @@ Only tested:
   a cycle of that limit.
 - The order of sharing, the count of swings, jitter, and all reading and printing.
 
-Checked at run time: a study's ranges and names, when it's read.
+Checked at run time: a study's ranges, names and wiring, when it's read.

@@ -9,6 +9,10 @@ import ./study { Study }
 import ./timeline { Lane }
 import ./trace_csv
 import ./verdict
+import ./wiring
+
+// No command runs a miswired phone.
+claim before simulation.run(handset, _, _, _) { wiring.is_sound(handset) }
 
 // Steps heat through an invented phone, and compares the governors that divide its power.
 type Command =

@@ -15,6 +15,8 @@ pub data Invalid { message: Text }
 
 // Unknown fields are refused, since a misspelled one would silently change the results.
 pub fn parse(text: Str) -> Study {
+  claim if succeeds { wiring.is_sound(result.handset) }
+
   study = json.decode_strict<Study>(text) catch e {
     fail Invalid { message: if e.path.is_empty() { "{e.reason}" } else { "{e.path}: {e.reason}" } }
   }

@@ -48,6 +48,11 @@ fn mean_heat_watts(column: [Second]) -> F64 {
 }
 
 fn on_time_bar(column: [Second]) -> Str {
+  // A bar is full exactly when it has frames, and at most one in a hundred was missed.
+  spec missed = column.sum(second => second.frames.late + second.frames.dropped)
+  spec counted = missed + column.sum(second => second.frames.on_time)
+  claim (result == "█") == (counted > 0 and 100 * missed <= counted)
+
   total = column.sum(second => second.frames.total())
   if total == 0 { return "·" }
   on_time = column.sum(second => second.frames.on_time)

@@ -1,4 +1,6 @@
 // Finds the slips in a handset's links that would silently change its results.
+part proofs/wiring
+
 import graph
 import ./handset { Handset, Link, Role }
 
@@ -7,7 +9,48 @@ pub type Slip =
   | cut_off_part(Role)  // Its store is joined to no store of the case.
   | cut_off_case(Text)  // This store is joined to no part's store.
 
+spec fn touches(links: [Link], one: Str, other: Str) -> Bool {
+  any link in links {
+    link.watts_per_c > 0.0
+      and ((link.from == one and link.to == other) or (link.from == other and link.to == one))
+  }
+}
+
+// Each store touches the next, by a link above 0 W/°C. One store is a chain by itself.
+spec fn is_chain(links: [Link], stores: [Text]) -> Bool {
+  stores.size > 0 and every i in 1..stores.size { touches(links, stores[i - 1], stores[i]) }
+}
+
+spec data Chain { stores: List<Text> }
+
+// Some chain runs from one of `starts` to `store`.
+spec fn is_joined(links: [Link], starts: [Text], store: Str) -> Bool {
+  any chain: Chain {
+    is_chain(links, chain.stores)
+      and starts.has(chain.stores[0])
+      and chain.stores[chain.stores.size - 1] == store
+  }
+}
+
+spec fn case_of(handset: Handset) -> [Text] {
+  handset.stores.keys().filter(name => handset.stores.get(name)?.is_case == true)
+}
+
+spec fn part_stores(handset: Handset) -> [Text] {
+  [handset.computing.store, handset.graphics.store, handset.charging.store]
+}
+
+// No link runs from a store to itself, every part is joined to the case, and every store of the
+// case is joined to a part.
+pub spec fn is_sound(handset: Handset) -> Bool {
+  (every link in handset.links { link.from != link.to })
+    and (every store in part_stores(handset) { is_joined(handset.links, case_of(handset), store) })
+    and every store in case_of(handset) { is_joined(handset.links, part_stores(handset), store) }
+}
+
 pub fn check(handset: Handset) {
+  claim succeeds == is_sound(handset)
+
   for i, link in handset.links {
     if link.from == link.to { fail Slip.self_link(i) }
   }
@@ -26,16 +69,26 @@ pub fn check(handset: Handset) {
 
 // Returns the stores that are joined to any of `starts`, which includes those.
 fn joined_to(starts: [Text], links: [Link]) -> Set<Text> {
-  graph.reachable(starts, store => neighbors(store, links))
+  claim every store: Text { result.has(store) == is_joined(links, starts, store) }
+
+  found = graph.reachable(starts, store => neighbors(store, links))
+  prove every store in found.keys() {
+    every other: Text {
+      if touches(links, store, other) { found.has(other) }
+    }
+  } by {
+    prove neighbors(store, links).has(other)
+    prove every next in neighbors(store, links) { found.has(next) }
+  }
+
+  proof search_is_exact(links, starts, found.keys())
+  found
 }
 
 fn neighbors(store: Str, links: [Link]) -> List<Text> {
-  var found = List<Text>()
-  for link in links {
-    if not (link.watts_per_c > 0.0) { continue }
-    if link.from == store { found.push(link.to) }
-    if link.to == store { found.push(link.from) }
-  }
+  claim every other: Text { result.has(other) == touches(links, store, other) }
 
-  found
+  links
+    .filter(link => link.watts_per_c > 0.0 and (link.from == store or link.to == store))
+    .map(link => if link.from == store { link.to } else { link.from })
 }
