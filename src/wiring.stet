@@ -76,9 +76,6 @@ fn joined_to(starts: [Text], links: [Link]) -> Set<Text> {
     every other: Text {
       if touches(links, store, other) { found.has(other) }
     }
-  } by {
-    prove neighbors(store, links).has(other)
-    prove every next in neighbors(store, links) { found.has(next) }
   }
 
   proof search_is_exact(links, starts, found.keys())
