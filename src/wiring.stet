@@ -71,7 +71,8 @@ pub fn check(handset: Handset) {
 fn joined_to(starts: [Text], links: [Link]) -> Set<Text> {
   claim every store: Text { result.has(store) == is_joined(links, starts, store) }
 
-  found = graph.reachable(starts, store => neighbors(store, links))
+  neighbors = neighbors_by_store(links)
+  found = graph.reachable(starts, store => neighbors.get(store) else [])
   prove every store in found.keys() {
     every other: Text {
       if touches(links, store, other) { found.has(other) }
@@ -82,10 +83,23 @@ fn joined_to(starts: [Text], links: [Link]) -> Set<Text> {
   found
 }
 
-fn neighbors(store: Str, links: [Link]) -> List<Text> {
-  claim every other: Text { result.has(other) == touches(links, store, other) }
+// Lists the stores that each store touches. One that touches none has no entry.
+fn neighbors_by_store(links: [Link]) -> Map<Text, List<Text>> {
+  claim every one: Text, other: Text {
+    (result.get(one) is some(listed) and listed.has(other)) == touches(links, one, other)
+  }
 
-  links
-    .filter(link => link.watts_per_c > 0.0 and (link.from == store or link.to == store))
-    .map(link => if link.from == store { link.to } else { link.from })
+  var neighbors = Map<Text, List<Text>>()
+  for at, link in links {
+    invariant every one: Text, other: Text {
+      (neighbors.get(one) is some(listed) and listed.has(other)) == touches(links[..at], one, other)
+    }
+
+    if link.watts_per_c > 0.0 {
+      neighbors.get_or_insert(link.from, []).push(link.to)
+      neighbors.get_or_insert(link.to, []).push(link.from)
+    }
+  }
+
+  neighbors
 }

@@ -36,3 +36,21 @@ test "$code" -eq 1
 grep -q 'too hot and shut down' out
 # The store is so small that it cools again within the first column.
 "$PROGRAM" timeline runaway.json -s long | grep -q 'case *!▁'
+
+# The links of 200,000 stores in a chain are all followed, to find that one more is cut off.
+awk 'BEGIN {
+  part = "{\"store\": \"s0\", \"levels\": [{\"speed\": 1, \"watts\": 1}]}"
+  print "{\"handset\": {\"case_limit_c\": 44, \"shutdown_c\": 110, \"sensors\": {}, \"stores\": {"
+  for (i = 0; i < 200000; i++) print "\"s" i "\": {\"joules_per_c\": 1, \"is_case\": true},"
+  print "\"lid\": {\"joules_per_c\": 1, \"is_case\": true}}, \"links\": ["
+  for (i = 1; i < 200000; i++)
+    print (i > 1 ? "," : "") "{\"from\": \"s" i "\", \"to\": \"s" (i - 1) "\", \"watts_per_c\": 1}"
+  print "], \"cover\": {\"s0\": {\"joules_per_c\": 1, \"contact_watts_per_c\": 1, \"air_watts_per_c\": 1}},"
+  print "\"computing\": " part ", \"graphics\": " part ", \"charging\": " part "},"
+  print "\"governors\": {\"all\": {}}, \"scenarios\": {\"rest\": {\"air_c\": 25, \"phases\": [{\"seconds\": 1}]}}}"
+}' > chain.json
+code=0
+"$PROGRAM" compare chain.json > out 2> err || code=$?
+test "$code" -eq 2
+test ! -s out
+grep -q 'handset.stores.lid: no links' err
