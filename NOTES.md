@@ -4,8 +4,8 @@
 - **Can a part that gives off no heat "warm" a store of the case?** We say yes: only the links are
   looked at, since a phone in two pieces that each have a part and a case is to be accepted. So a
   piece of the case whose only part is a charger of 0 W passes, as does one behind a link of 1e-300.
-- **Which column of a timeline does a missed frame belong to?** We keep the one in which it's shown or
-  dropped, as `trace` does for seconds. So up to two frames that are unfinished as a column ends
+- **Which column of a timeline does a missed frame belong to?** We keep the one in which it's shown
+  or dropped, as `trace` does for seconds. So up to two frames that are unfinished as a column ends
   count against a later column, and not against the one in which they arrived.
 
 ## Rules that must always hold
@@ -29,7 +29,8 @@
 - One step above the limit breaks it. Reaching it or settling at it doesn't. There's no margin, so
   rounding may decide an exact landing.
 - The safe governor that misses the fewest frames wins, and charging only breaks ties.
-- Leakage and background heat are outside the allowance. A governor only notices them by its sensors.
+- Leakage and background heat are outside the allowance. A governor only notices them by its
+  sensors.
 - A waiting frame's finish is rounded up, for each frame, even where that loses a tie.
 - Heat moves in steps of 10 ms, so sensor delays and governor periods are multiples of 10 ms.
 - Frames that are unfinished when a run ends are dropped.
@@ -45,8 +46,8 @@
 - A `pi` zone's integral rests only while its allowance is at nothing or at the most. It still winds
   up under a light load just below the target, as a real one does.
 - A swing that a change of workload causes counts like any other.
-- A timeline's bar is the nearest of eight heights. But in the `on time` row, `█` takes at least 99%,
-  and a column that's nearest to it but falls short is `▇`.
+- A timeline's bar is the nearest of eight heights. But in the `on time` row, `█` takes at least
+  99%, and a column that's nearest to it but falls short is `▇`.
 - A peak is shown rounded up, so one that's over the limit never looks equal to it.
 - A study with an unknown field, a repeated name or a number out of range is refused. The ranges are
   far beyond any phone, and keep the arithmetic finite: up to 1,000 W, 1,000 fps and 1,000,000 s a
