@@ -122,8 +122,8 @@ Only tested:
   charging, ripple, and that every governor gets the frames that the seed chooses.
 - **That heat is neither made nor lost,** in the bare network and through whole runs, and that it
   follows the textbook curves. A steadily heated case doesn't pass the temperature it settles at.
-- **That a steady load never misses a frame** if the levels can carry it, with loads that are within
-  a cycle of that limit.
+- **That a steady load never misses a frame** if the levels can carry it and it doesn't begin behind
+  a backlog, with loads that are within a cycle of that limit.
 - The order of sharing, the count of swings, jitter, and all reading and printing.
 
 Checked at run time: a study's ranges, names and wiring, when it's read.
