@@ -1,12 +1,9 @@
 # Notes
 
 ## Open questions about the spec
-- **Can a part that gives off no heat "warm" a store of the case?** We say yes: only the links are
-  looked at, since a phone in two pieces that each have a part and a case is to be accepted. So a
-  piece of the case whose only part is a charger of 0 W passes, as does one behind a link of 1e-300.
-- **Which column of a timeline does a missed frame belong to?** We keep the one in which it's shown
-  or dropped, as `trace` does for seconds. So up to two frames that are unfinished as a column ends
-  count against a later column, and not against the one in which they arrived.
+- **Does `--charge` count fractions of a milliwatt hour?** We say no. It takes the total that
+  `compare` ranks by and rounds for its table, in which each run counts its whole mWh. So a try can
+  be told `too little charge` when its fractions, under 1 mWh a run, would have made up the gap.
 
 ## Rules that must always hold
 1. A governor that breaks the case limit in any scenario, in open air or in the cover, is never
@@ -22,12 +19,17 @@
 8. No study gets results unless every part's heat can reach the case, and every store of the case
    can be warmed by some part. Only links above 0 W/°C count, and not the air or the cover.
 9. A full bar of on-time frames never hides more than one missed frame in a hundred.
+10. `tune` never recommends or saves a try that doesn't pass, and no try that passes misses fewer
+    frames than the winner.
+11. Each row of `tune` has the figures that `compare` gives for a governor with those values.
+12. In a saved study, the winner gets just the results that `tune` showed, and every other governor
+    gets the results it had.
 
 ## Other rules
 - A run ends with its last phase. Whoever wants later heat counted adds a rest.
 - In a cover, the limit applies to the phone's own case, and not to the cover's outside.
-- One step above the limit breaks it. Reaching it or settling at it doesn't. There's no margin, so
-  rounding may decide an exact landing.
+- One step above the limit breaks it. Reaching it or settling at it doesn't. There's no margin but
+  `tune`'s, so rounding may decide an exact landing.
 - The safe governor that misses the fewest frames wins, and charging only breaks ties.
 - Leakage and background heat are outside the allowance. A governor only notices them by its
   sensors.
@@ -48,9 +50,24 @@
 - A swing that a change of workload causes counts like any other.
 - A timeline's bar is the nearest of eight heights. But in the `on time` row, `█` takes at least
   99%, and a column that's nearest to it but falls short is `▇`.
+- A frame belongs to the column of a timeline, or the second of a trace, in which it's shown or
+  dropped. So up to two that are unfinished as a column ends count against a later one.
 - A peak is shown rounded up, so one that's over the limit never looks equal to it.
 - A study with an unknown field, a repeated name or a number out of range is refused. The ranges are
   far beyond any phone, and keep the arithmetic finite: up to 1,000 W, 1,000 fps and 1,000,000 s a
   phase, for example. The message gives the range.
 - A link from a store to itself is refused, whatever its `watts_per_c`. Of several mistakes in a
   study, just one is named.
+- Only the links decide whether a part can warm a store of the case. So a piece of the case whose
+  only part is a charger of 0 W is accepted, as is one behind a link of 1e-300 W/°C.
+- A plain decimal is digits, perhaps with a `-` before them and a point between them. It may have
+  any number of them. So `.5`, `5.`, `+5` and `1e3` are refused, in VALUES, C and WH alike.
+- `tune` goes by a number's value and not its spelling, so `period_ms=100.0` is 100, and `-0` is 0.
+  A value that's listed twice is tried twice. A range's TO and STEP needn't suit the setting.
+- A weight can only be varied in a governor whose sharing is already weighted.
+- A combination is skipped by how it leaves a zone once all of its values are in.
+- The margin is worked out in exact decimals, from the peak before it's rounded. So a peak of 43.7
+  is 0.3 below a limit of 44.
+- A try's number has no commas.
+- `--save` saves the governor as given if that wins. It writes the study as `tune` read it, laid out
+  afresh and with its defaults spelled out, so an edit to FILE in the meantime is lost.
