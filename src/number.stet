@@ -18,6 +18,11 @@ pub fn Number.read(text: Str) -> Number? {
   shortest(units, decimals.size)
 }
 
+// The shortest decimal that reads as this finite float, which is how a study would have written it.
+pub fn Number.of_float(value: F64) -> Number {
+  Number.read(value.without_exponent()) else panic("the float is finite")
+}
+
 fn is_digits(text: Str) -> Bool {
   not text.is_empty() and text.bytes.all(byte => byte.is_digit())
 }
