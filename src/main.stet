@@ -6,8 +6,10 @@ import ./body { Enclosure }
 import ./report
 import ./simulation
 import ./study { Study }
+import ./sweep
 import ./timeline { Lane }
 import ./trace_csv
+import ./tuning
 import ./verdict
 import ./wiring
 
@@ -19,6 +21,8 @@ type Command =
   | compare(study: cli.File)  // try every governor in every scenario, and recommend one
   | timeline(study: cli.File, TimelineOptions)  // draw every governor's way through one scenario
   | trace(study: cli.File, TraceOptions)  // print one run as CSV, a row for each second
+  // try one governor with other settings, and recommend the best
+  | tune(study: cli.File, TuneOptions)
 
 data TimelineOptions {
   scenario: Text,
@@ -31,6 +35,11 @@ data TraceOptions {
   cover: Bool,  // put the phone in its cover
 }
 
+data TuneOptions {
+  governor: Text,
+  vary: List<Text>,  // try these values, such as zones[0].target_c=41,42:44:0.5
+} where not vary.is_empty(), "--vary is needed"
+
 Command is cli.Cli
 
 TimelineOptions is cli.Cli { scenario as "-s --scenario NAME" }
@@ -39,7 +48,11 @@ TraceOptions is cli.Cli {
   governor as "-g --governor NAME", scenario as "-s --scenario NAME"
 }
 
-const exit_none_safe = 1
+TuneOptions is cli.Cli {
+  governor as "-g --governor NAME", vary as "--vary SETTING=VALUES"
+}
+
+const exit_none_recommended = 1
 const exit_bad_input = 2
 const exit_output_lost = 3
 
@@ -50,6 +63,7 @@ fn answer(command: Command) -> Answer {
     :compare(file) => compare(load(file))
     :timeline(file, options) => Answer { text: draw_timeline(load(file), options) }
     :trace(file, options) => Answer { text: trace_run(load(file), options) }
+    :tune(file, options) => tune(load(file), options)
   }
 }
 
@@ -57,7 +71,7 @@ fn compare(studied: Study) -> Answer {
   judged = verdict.judge(studied)
   Answer {
     text: report.format(judged, studied.handset.case_limit_c),
-    exit_code: if judged.recommended is none { exit_none_safe } else { 0 },
+    exit_code: if judged.recommended is none { exit_none_recommended } else { 0 },
   }
 }
 
@@ -76,6 +90,17 @@ fn trace_run(studied: Study, options: TraceOptions) -> Text {
   entrant = studied.governor(options.governor)
   scenario = studied.scenario(options.scenario)
   trace_csv.format(simulation.run(studied.handset, entrant, scenario, enclosure(options.cover)))
+}
+
+fn tune(studied: Study, options: TuneOptions) -> Answer {
+  planned = sweep.plan(studied.governor(options.governor), options.vary)
+  tuned = tuning.tune(studied, "{options.governor}-tuned", planned.candidates)
+  Answer {
+    text: report.format_tuning(
+      options.governor, planned.settings, tuned, studied.handset.case_limit_c,
+    ),
+    exit_code: if tuned.winner is none { exit_none_recommended } else { 0 },
+  }
 }
 
 fn load(file: cli.File) -> Study { study.parse(io.read_text(file.path())) }

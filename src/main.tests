@@ -4,6 +4,7 @@ import ./fixtures { tiny_study_json }
 
 const tiny_report: Str = embed "../test/tiny.report"
 const round_report: Str = embed "../test/round.report"
+const tunable_json: Str = embed "../test/tunable.json"
 const example_json: Str = embed "../examples/ember.json"
 
 fn with_tool(scene: fn()) {
@@ -278,6 +279,7 @@ fn expect_every_command_refuses(study_json: Str, message: Str) {
       "compare study.json",
       "timeline study.json --scenario game",
       "trace study.json --governor g --scenario game",
+      "tune study.json --governor g --vary max_watts=1",
     ] {
       expect run_command(command)
         == CommandResult { exit_code: 2, stderr: "warmphone: {message}\n" }
@@ -408,5 +410,101 @@ test "a column of two seconds is full at 99% of its frames, and not at 98.75%" w
 
       """
     expect run_command("timeline study.json --scenario game --cover") == CommandResult { stdout }
+  })
+}
+
+fn with_tunable(scene: fn()) {
+  scenarios.run(main, autostart: false, files: [("study.json", Text(tunable_json))], scene)
+}
+
+fn tune_with(options: Str) -> CommandResult { run_command("tune study.json {options}") }
+
+fn refusal(message: Str) -> CommandResult {
+  CommandResult { exit_code: 2, stderr: "warmphone: {message}\n" }
+}
+
+test "tune recommends the best combination that's safe" with scenarios {
+  with_tunable(() => {
+    stdout = """
+      Tuning steady, with a case limit of 39 °C, a margin of 0 °C and a minimum charge of 0 Wh
+        try    zones[0].watts_per_c  zones[0].target_c  missed frames  share  charged Wh  peak case °C
+        given                   0.3                 37          1,301  36.1%        0.10          36.5  passes
+        1                       0.1                 39          1,530  42.5%        0.10          36.4  passes
+        2                       0.1                 41          1,492  41.4%        0.12          36.6  passes
+        3                       0.2                 39          1,157  32.1%        0.04          36.7  passes
+        4                       0.2                 41          1,064  29.6%        0.10          38.6  passes
+        5                       0.3                 39          1,070  29.7%        0.10          37.5  passes
+        6                       0.3                 41            778  21.6%        0.11          38.7  passes
+        7                         1                 39            572  15.9%        0.18          38.6  passes
+        8                         1                 41            340   9.4%        0.26          39.8  fails 1 of 2 runs; too hot in game, cover
+
+      Recommended: zones[0].watts_per_c=1 zones[0].target_c=39
+
+      """
+    expect tune_with(
+      "-g steady --vary zones[0].watts_per_c=0.1:0.3:0.1,1 --vary zones[0].target_c=39,41.0"
+    ) == CommandResult { stdout }
+  })
+}
+
+test "tune skips a combination that can't release" with scenarios {
+  with_tunable(() => {
+    stdout = """
+      Tuning burst, with a case limit of 39 °C, a margin of 0 °C and a minimum charge of 0 Wh
+        try    zones[0].trip_c  zones[0].release_c  missed frames  share  charged Wh  peak case °C
+        given               36                  33          1,902  52.8%        0.28          36.8  passes
+        1                   36                  35          1,617  44.9%        0.33          36.8  passes
+        2                   36                37.5              -      -           -             -  skipped
+        3                 37.5                  35          1,457  40.5%        0.36          38.2  passes
+        4                 37.5                37.5              -      -           -             -  skipped
+        5                   39                  35          1,205  33.5%        0.40          39.6  fails 2 of 2 runs; too hot in game, cover
+        6                   39                37.5          1,036  28.8%        0.43          39.6  fails 2 of 2 runs; too hot in game, cover
+
+      Recommended: zones[0].trip_c=37.5 zones[0].release_c=35
+
+      """
+    expect tune_with("-g burst --vary zones[0].trip_c=36:40:1.5 --vary zones[0].release_c=35,37.5")
+      == CommandResult { stdout }
+  })
+}
+
+test "a tie goes to the governor as given" with scenarios {
+  with_tunable(() => {
+    stdout = """
+      Tuning steady, with a case limit of 39 °C, a margin of 0 °C and a minimum charge of 0 Wh
+        try    max_watts  period_ms  missed frames   share  charged Wh  peak case °C
+        given          -        100          1,301   36.1%        0.10          36.5  passes
+        1              9        100          1,301   36.1%        0.10          36.5  passes
+        2              1        100          3,600  100.0%        0.00          29.2  passes
+
+      Recommended: steady as given
+
+      """
+    expect tune_with("-g steady --vary max_watts=9,1 --vary period_ms=100")
+      == CommandResult { stdout }
+  })
+}
+
+test "a wrong governor, setting or value for tune exits with 2" with scenarios {
+  with_tunable(() => {
+    expect tune_with("-g burst --vary period_ms=100:200:25")
+      == refusal("--vary period_ms=125: must be a multiple of 10")
+    expect tune_with("-g burst --vary zones[0].target_c=36,37") == refusal(
+      `the governor has no setting named "zones[0].target_c", only period_ms, max_watts, `
+        + "headroom_percent, zones[0].trip_c, zones[0].release_c, zones[0].throttled_watts"
+    )
+
+    expect tune_with("-g brust --vary max_watts=1")
+      == refusal(`there's no governor named "brust", only steady, burst`)
+    bare = tune_with("-g burst")
+    expect bare.exit_code == 2 and bare.stdout == "" and bare.stderr.contains("--vary is needed")
+  })
+}
+
+test "the name of the governor that's tuned can't send control characters either" with scenarios {
+  with_tunable(() => {
+    write_file("study.json", tunable_json.replace("steady", `s\u001by`))
+    answered = tune_with("-g s\u{1b}y --vary period_ms=100")
+    expect answered.stdout.ends_with("y as given\n") and not answered.stdout.contains("\u{1b}")
   })
 }

@@ -1,8 +1,10 @@
-// Writes a verdict for people to read.
+// Writes a verdict or a tuning for people to read.
 import printf
 import unicode { Align }
 import ./frames { Tally }
 import ./handset { Celsius }
+import ./number { Number }
+import ./tuning { Tuning }
 import ./verdict { Entry, Trial, Verdict }
 
 pub fn format(verdict: Verdict, limit_c: Celsius) -> Text {
@@ -52,18 +54,58 @@ fn trial_table(entries: [Entry], index: Size, limit_c: Celsius) -> Text {
 fn overall_table(verdict: Verdict, limit_c: Celsius) -> Text {
   var rows: List<List<Text>> = [["governor", "missed frames", "share", "charged Wh"]]
   for entry in verdict.entries {
-    frames = entry.frames()
-    rows.push([
-      entry.governor,
-      frames.missed().with_commas(),
-      missed_share(frames),
-      watt_hours(entry.charged_milliwatt_hours()),
-      standing(entry, limit_c),
-    ])
+    rows.push([entry.governor] + totals(entry) + [standing(entry, limit_c)])
   }
 
   table_of(rows)
 }
+
+fn totals(entry: Entry) -> List<Text> {
+  frames = entry.frames()
+  [frames.missed().with_commas(), missed_share(frames), watt_hours(entry.charged_milliwatt_hours())]
+}
+
+pub fn format_tuning(governor: Str, settings: List<Text>, tuned: Tuning, limit_c: Celsius) -> Text {
+  name = printf.replace_control_chars(governor)
+  title = "Tuning {name}, with a case limit of {limit_c} °C, a margin of 0 °C and a minimum charge of 0 Wh"
+  advice = match tuned.winner {
+    none => "No try can be recommended."
+    some(0) => "Recommended: {name} as given"
+    some(i) => "Recommended: {assignments(settings, tuned.tries[i].values)}"
+  }
+
+  "{title}\n{tries_table(settings, tuned, limit_c)}\n{advice}\n"
+}
+
+fn tries_table(settings: List<Text>, tuned: Tuning, limit_c: Celsius) -> Text {
+  var rows: List<List<Text>> = [
+    ["try"] + settings + ["missed frames", "share", "charged Wh", "peak case °C"],
+  ]
+  for i, each in tuned.tries {
+    var row: List<Text> = [if i == 0 { "given" } else { "{i}" }]
+    row.append(each.values.map(setting_value))
+    row.append(match each.tested {
+      some(tested) => try_results(tested.entry, limit_c)
+      none => ["-", "-", "-", "-", "skipped"]
+    })
+
+    rows.push(row)
+  }
+
+  table_of(rows)
+}
+
+fn try_results(entry: Entry, limit_c: Celsius) -> List<Text> {
+  peak_c = entry.trials.map(trial => trial.outcome.peak_case_c).max() else panic("a try has a run")
+  remark = if entry.is_safe(limit_c) { "passes" } else { standing(entry, limit_c) }
+  totals(entry) + [rounded_up(peak_c), remark]
+}
+
+fn assignments(settings: [Text], values: [Number?]) -> Text {
+  List.filled_by(settings.size, i => "{settings[i]}={setting_value(values[i])}").join(" ")
+}
+
+fn setting_value(value: Number?) -> Text { value.map(number => "{number}") else "-" }
 
 // The columns are a name, the numbers, and a remark that has no heading.
 fn table_of(rows: [List<Text>]) -> Text {

@@ -9,7 +9,7 @@ const own_names: List<Text> = ["period_ms", "max_watts", "headroom_percent"]
 // `given` is none for a setting that the governor leaves out, and that has no default.
 pub type Setting { pub readonly name: Text, pub readonly given: Number?, path: List<Text> }
 
-pub data Change { setting: Setting, value: Number }
+pub data Change { setting: read Setting, value: Number }
 
 pub data BadValue { reason: Text }
 

@@ -84,7 +84,7 @@ spec fn is_record_of(trials: [Trial], study: Study, entrant: Governor) -> Bool {
   }
 }
 
-fn try_everywhere(study: Study, entrant: Governor) -> List<Trial> {
+pub fn try_everywhere(study: Study, entrant: Governor) -> List<Trial> {
   claim is_complete(result, study)
   claim is_record_of(result, study, entrant)
 
@@ -105,7 +105,9 @@ pub fn Trial.is_safe(self, limit_c: Celsius) -> Bool {
   @keeps_limit(limit_c) and not @outcome.has_shut_down
 }
 
-fn Entry.is_safe(self, limit_c: Celsius) -> Bool { @trials.all(trial => trial.is_safe(limit_c)) }
+pub fn Entry.is_safe(self, limit_c: Celsius) -> Bool {
+  @trials.all(trial => trial.is_safe(limit_c))
+}
 
 pub fn Entry.frames(self) -> Tally {
   claim result.late + result.dropped == missed_frames(self)
@@ -144,7 +146,7 @@ fn recommend(entries: [Entry], limit_c: Celsius) -> Size? {
   best
 }
 
-fn Entry.beats(self, other: Entry) -> Bool { @rank() < other.rank() }
+pub fn Entry.beats(self, other: Entry) -> Bool { @rank() < other.rank() }
 
 fn Entry.rank(self) -> (Int, Int, Int) {
   frames = @frames()
