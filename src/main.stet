@@ -3,6 +3,7 @@ import cli
 import io
 import system
 import ./body { Enclosure }
+import ./goal { Goal }
 import ./report
 import ./simulation
 import ./study { Study }
@@ -21,8 +22,7 @@ type Command =
   | compare(study: cli.File)  // try every governor in every scenario, and recommend one
   | timeline(study: cli.File, TimelineOptions)  // draw every governor's way through one scenario
   | trace(study: cli.File, TraceOptions)  // print one run as CSV, a row for each second
-  // try one governor with other settings, and recommend the best
-  | tune(study: cli.File, TuneOptions)
+  | tune(study: cli.File, TuneOptions)  // try a governor with other settings, and recommend some
 
 data TimelineOptions {
   scenario: Text,
@@ -37,7 +37,9 @@ data TraceOptions {
 
 data TuneOptions {
   governor: Text,
-  vary: List<Text>,  // try these values, such as zones[0].target_c=41,42:44:0.5
+  vary: List<Text>,    // try these values, such as zones[0].target_c=41,42:44:0.5
+  margin: Text = "0",  // pass only a try whose peak is this many °C below the case limit
+  charge: Text = "0",  // pass only a try that charges this many Wh in all
 } where not vary.is_empty(), "--vary is needed"
 
 Command is cli.Cli
@@ -49,7 +51,10 @@ TraceOptions is cli.Cli {
 }
 
 TuneOptions is cli.Cli {
-  governor as "-g --governor NAME", vary as "--vary SETTING=VALUES"
+  governor as "-g --governor NAME",
+  vary as "--vary SETTING=VALUES",
+  margin as "--margin C",
+  charge as "--charge WH"
 }
 
 const exit_none_recommended = 1
@@ -94,11 +99,10 @@ fn trace_run(studied: Study, options: TraceOptions) -> Text {
 
 fn tune(studied: Study, options: TuneOptions) -> Answer {
   planned = sweep.plan(studied.governor(options.governor), options.vary)
-  tuned = tuning.tune(studied, "{options.governor}-tuned", planned.candidates)
+  aim = Goal(studied.handset.case_limit_c, options.margin, options.charge)
+  tuned = tuning.tune(studied, "{options.governor}-tuned", planned.candidates, aim)
   Answer {
-    text: report.format_tuning(
-      options.governor, planned.settings, tuned, studied.handset.case_limit_c,
-    ),
+    text: report.format_tuning(options.governor, planned.settings, tuned, aim),
     exit_code: if tuned.winner is none { exit_none_recommended } else { 0 },
   }
 }

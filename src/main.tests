@@ -508,3 +508,52 @@ test "the name of the governor that's tuned can't send control characters either
     expect answered.stdout.ends_with("y as given\n") and not answered.stdout.contains("\u{1b}")
   })
 }
+
+test "a try has to keep the margin and charge enough" with scenarios {
+  with_tunable(() => {
+    stdout = """
+      Tuning steady, with a case limit of 39 °C, a margin of 0.5 °C and a minimum charge of 0.12 Wh
+        try    zones[0].target_c  missed frames  share  charged Wh  peak case °C
+        given                 37          1,301  36.1%        0.10          36.5  too little charge
+        1                     38          1,100  30.6%        0.06          36.6  too little charge
+        2                     39          1,070  29.7%        0.10          37.5  too little charge
+        3                     40          1,002  27.8%        0.16          38.4  passes
+        4                     41            778  21.6%        0.11          38.7  inside the margin
+        5                     42            624  17.3%        0.09          38.5  too little charge
+        6                     43            594  16.5%        0.14          38.6  inside the margin
+        7                     44            534  14.8%        0.18          39.5  fails 1 of 2 runs; too hot in game, cover
+
+      Recommended: zones[0].target_c=40
+
+      """
+    expect tune_with("-g steady --vary zones[0].target_c=38:44:1 --margin 0.5 --charge 0.12")
+      == CommandResult { stdout }
+  })
+}
+
+test "if no try passes, tune exits with 1" with scenarios {
+  with_tunable(() => {
+    stdout = """
+      Tuning burst, with a case limit of 39 °C, a margin of 2.5 °C and a minimum charge of 0 Wh
+        try    zones[0].trip_c  missed frames  share  charged Wh  peak case °C
+        given               36          1,902  52.8%        0.28          36.8  inside the margin
+        1                 37.5          1,684  46.8%        0.32          38.1  inside the margin
+        2                   39          1,567  43.5%        0.34          39.6  fails 2 of 2 runs; too hot in game, cover
+
+      No try can be recommended.
+
+      """
+    expect tune_with("-g burst --vary zones[0].trip_c=37.5,39 --margin 2.5")
+      == CommandResult { exit_code: 1, stdout }
+  })
+}
+
+test "a margin or a charge that's negative or unreadable is refused" with scenarios {
+  option = each("--margin", "--charge")
+  with_tunable(() => {
+    expect tune_with("-g burst --vary max_watts=1 {option} -0.001")
+      == refusal("{option}: can't be negative")
+    expect tune_with("-g burst --vary max_watts=1 {option} NaN")
+      == refusal("{option}: must be a plain decimal number")
+  })
+}

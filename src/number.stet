@@ -46,6 +46,24 @@ pub Number is Shown {
 
 pub fn Number.is_negative(self) -> Bool { @units.negative }
 
+pub fn Number.minus(self, other: Number) -> Number {
+  places = max(@places, other.places)
+  shortest(@units_at(places).sub(other.units_at(places)), places)
+}
+
+// The highest float whose shortest decimal is at most this number. It's none if the number is
+// beyond a float's range.
+pub fn Number.float_at_most(self) -> F64? {
+  nearest = try "{self}".to_float()
+  is_above = @minus(Number.of_float(nearest)).is_negative()
+  if is_above { nearest.nextafter(-F64.infinity()) } else { nearest }
+}
+
+// The fewest thousandths that add up to at least this number. It's none if an Int can't hold them.
+pub fn Number.thousandths_at_least(self) -> Int? {
+  floor_div(@units.mul_int(-1000), power_of_ten(@places)).neg().to_int()
+}
+
 fn Number.units_at(self, places: Size) -> Integer { @units.mul(power_of_ten(places - @places)) }
 
 fn power_of_ten(exponent: Size) -> Integer { Integer.from_int(10).pow(exponent) }

@@ -2,6 +2,7 @@
 import printf
 import unicode { Align }
 import ./frames { Tally }
+import ./goal { Goal }
 import ./handset { Celsius }
 import ./number { Number }
 import ./tuning { Tuning }
@@ -65,19 +66,20 @@ fn totals(entry: Entry) -> List<Text> {
   [frames.missed().with_commas(), missed_share(frames), watt_hours(entry.charged_milliwatt_hours())]
 }
 
-pub fn format_tuning(governor: Str, settings: List<Text>, tuned: Tuning, limit_c: Celsius) -> Text {
+pub fn format_tuning(governor: Str, settings: List<Text>, tuned: Tuning, goal: Goal) -> Text {
   name = printf.replace_control_chars(governor)
-  title = "Tuning {name}, with a case limit of {limit_c} °C, a margin of 0 °C and a minimum charge of 0 Wh"
+  title = "Tuning {name}, with a case limit of {goal.limit_c} °C, a margin of {goal.margin_c} °C"
+    + " and a minimum charge of {goal.charge_watt_hours} Wh"
   advice = match tuned.winner {
     none => "No try can be recommended."
     some(0) => "Recommended: {name} as given"
     some(i) => "Recommended: {assignments(settings, tuned.tries[i].values)}"
   }
 
-  "{title}\n{tries_table(settings, tuned, limit_c)}\n{advice}\n"
+  "{title}\n{tries_table(settings, tuned, goal)}\n{advice}\n"
 }
 
-fn tries_table(settings: List<Text>, tuned: Tuning, limit_c: Celsius) -> Text {
+fn tries_table(settings: List<Text>, tuned: Tuning, goal: Goal) -> Text {
   var rows: List<List<Text>> = [
     ["try"] + settings + ["missed frames", "share", "charged Wh", "peak case °C"],
   ]
@@ -85,7 +87,7 @@ fn tries_table(settings: List<Text>, tuned: Tuning, limit_c: Celsius) -> Text {
     var row: List<Text> = [if i == 0 { "given" } else { "{i}" }]
     row.append(each.values.map(setting_value))
     row.append(match each.tested {
-      some(tested) => try_results(tested.entry, limit_c)
+      some(tested) => try_results(tested.entry, goal)
       none => ["-", "-", "-", "-", "skipped"]
     })
 
@@ -95,9 +97,15 @@ fn tries_table(settings: List<Text>, tuned: Tuning, limit_c: Celsius) -> Text {
   table_of(rows)
 }
 
-fn try_results(entry: Entry, limit_c: Celsius) -> List<Text> {
+fn try_results(entry: Entry, goal: Goal) -> List<Text> {
   peak_c = entry.trials.map(trial => trial.outcome.peak_case_c).max() else panic("a try has a run")
-  remark = if entry.is_safe(limit_c) { "passes" } else { standing(entry, limit_c) }
+  remark = match goal.grade(entry) {
+    :not_safe => standing(entry, goal.limit_c)
+    :inside_margin => "inside the margin"
+    :too_little_charge => "too little charge"
+    :passes => "passes"
+  }
+
   totals(entry) + [rounded_up(peak_c), remark]
 }
 

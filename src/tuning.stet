@@ -1,7 +1,7 @@
 // Runs each candidate of a sweep in every scenario, and decides which one to recommend.
 import parallel
+import ./goal { Goal }
 import ./governor { Governor }
-import ./handset { Celsius }
 import ./number { Number }
 import ./study { Study }
 import ./sweep { Candidate }
@@ -16,9 +16,9 @@ pub data Try { values: List<Number?>, tested: Tested? }
 pub data Tuning { tries: List<Try>, winner: Size? }
 
 // `name` is what a try would be called in the study.
-pub fn tune(study: Study, name: Str, candidates: [Candidate]) -> Tuning {
+pub fn tune(study: Study, name: Str, candidates: [Candidate], goal: Goal) -> Tuning {
   tries = parallel.map(candidates, candidate => run(study, name, candidate))
-  winner = choose(tries, study.handset.case_limit_c)
+  winner = choose(tries, goal)
   Tuning { tries, winner }
 }
 
@@ -29,11 +29,11 @@ fn run(study: Study, name: Str, candidate: Candidate) -> Try {
 }
 
 // Returns the position of the best try that passes. Of equals, it's the first.
-fn choose(tries: [Try], limit_c: Celsius) -> Size? {
+fn choose(tries: [Try], goal: Goal) -> Size? {
   var best: Size? = none
   for i, each in tries {
     tested = each.tested else continue
-    if not tested.entry.is_safe(limit_c) { continue }
+    if goal.grade(tested.entry) != :passes { continue }
     if best is some(j)
         and tries[j].tested is some(leader)
         and not tested.entry.beats(leader.entry) {
