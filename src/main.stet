@@ -40,6 +40,7 @@ data TuneOptions {
   vary: List<Text>,    // try these values, such as zones[0].target_c=41,42:44:0.5
   margin: Text = "0",  // pass only a try whose peak is this many °C below the case limit
   charge: Text = "0",  // pass only a try that charges this many Wh in all
+  save: cli.File?,     // write the study here, with the winner added as NAME-tuned
 } where not vary.is_empty(), "--vary is needed"
 
 Command is cli.Cli
@@ -54,7 +55,8 @@ TuneOptions is cli.Cli {
   governor as "-g --governor NAME",
   vary as "--vary SETTING=VALUES",
   margin as "--margin C",
-  charge as "--charge WH"
+  charge as "--charge WH",
+  save as "--save FILE"
 }
 
 const exit_none_recommended = 1
@@ -101,10 +103,21 @@ fn tune(studied: Study, options: TuneOptions) -> Answer {
   planned = sweep.plan(studied.governor(options.governor), options.vary)
   aim = Goal(studied.handset.case_limit_c, options.margin, options.charge)
   tuned = tuning.tune(studied, "{options.governor}-tuned", planned.candidates, aim)
-  Answer {
-    text: report.format_tuning(options.governor, planned.settings, tuned, aim),
-    exit_code: if tuned.winner is none { exit_none_recommended } else { 0 },
+  text = report.format_tuning(options.governor, planned.settings, tuned, aim)
+  improved = tuned.add_winner_to(studied)
+    else return Answer { text, exit_code: exit_none_recommended }
+
+  // This comes before the printing, which a reader that goes away would cut short.
+  if options.save is some(file) {
+    io.save(file.path(), study.format(improved)) catch e {
+      return Answer {
+        text,
+        exit_code: report_error(exit_output_lost, "the study wasn't saved: {e}"),
+      }
+    }
   }
+
+  Answer { text }
 }
 
 fn load(file: cli.File) -> Study { study.parse(io.read_text(file.path())) }

@@ -1,5 +1,5 @@
 // These tests run the real main on a simulated machine.
-import server/scenarios { CommandResult, run_command, start_command, write_file }
+import server/scenarios { CommandResult, read_file, run_command, start_command, write_file }
 import ./fixtures { tiny_study_json }
 
 const tiny_report: Str = embed "../test/tiny.report"
@@ -555,5 +555,100 @@ test "a margin or a charge that's negative or unreadable is refused" with scenar
       == refusal("{option}: can't be negative")
     expect tune_with("-g burst --vary max_watts=1 {option} NaN")
       == refusal("{option}: must be a plain decimal number")
+  })
+}
+
+const tune_burst = "-g burst --vary zones[0].trip_c=36:40:1.5 --vary zones[0].release_c=35,37.5"
+
+test "the saved study has the winner as its last governor" with scenarios {
+  file = each("tuned.json", "study.json", "older.json")
+  with_tunable(() => {
+    write_file("older.json", "something else")
+    unsaved = tune_with(tune_burst)
+    expect tune_with("{tune_burst} --save {file}") == unsaved
+    stdout = """
+      game, open air
+        governor     on time  late  dropped  charged Wh  swings  ripple °C  peak case °C
+        steady         1,176   624        0        0.07       0        0.0          34.4
+        burst          1,018   434      348        0.17       3        3.9          36.5
+        burst-tuned    1,244   309      247        0.21       3        3.5          37.9
+
+      game, cover
+        governor     on time  late  dropped  charged Wh  swings  ripple °C  peak case °C
+        steady         1,123   677        0        0.02       0        0.0          36.5
+        burst            680   622      498        0.11       2        3.9          36.8
+        burst-tuned      899   500      401        0.15       3        3.4          38.2
+
+      Overall, with a case limit of 39 °C
+        governor     missed frames  share  charged Wh
+        steady               1,301  36.1%        0.10  safe
+        burst                1,902  52.8%        0.28  safe
+        burst-tuned          1,457  40.5%        0.36  safe
+
+      Recommended: steady
+
+      """
+    expect run_command("compare {file}") == CommandResult { stdout }
+    if file != "study.json" { expect read_file("study.json") == Text(tunable_json) }
+  })
+}
+
+test "an older governor of the winner's name is left out, and the given one can be saved"
+    with scenarios {
+  with_tunable(() => {
+    before = study.parse(tunable_json)
+    write_file("study.json", tunable_json.replace(`"steady":`, `"burst-tuned": {}, "steady":`))
+    expect tune_with("-g burst --vary period_ms=100 --save study.json").exit_code == 0
+    after = study.parse(read_file("study.json") else "")
+    expect after.governors.keys() == ["steady", "burst", "burst-tuned"]
+    expect after.governors.values() == before.governors.values() + [before.governor("burst")]
+  })
+}
+
+test "with no winner or a refusal, nothing is saved" with scenarios {
+  (option, exit_code) = each(("--margin 9", 1), ("--charge 9", 1), ("--vary period_ms=5", 2))
+  with_tunable(() => {
+    for file in ["study.json", "new.json"] {
+      expect Int(tune_with("{tune_burst} {option} --save {file}").exit_code) == exit_code
+    }
+
+    expect read_file("study.json") == Text(tunable_json) and read_file("new.json") is none
+  })
+}
+
+test "if the disk is full, the study stays as it was, and the results are still printed"
+    with scenarios {
+  with_tunable(() => {
+    stdout = tune_with(tune_burst).stdout
+    scenarios.main_host().edit_disk(disk => disk.free_bytes = 100)
+    stderr = "warmphone: the study wasn't saved: \"study.json\": the disk is full\n"
+    expect tune_with("{tune_burst} --save study.json")
+      == CommandResult { exit_code: 3, stdout, stderr }
+    expect read_file("study.json") == Text(tunable_json)
+  })
+}
+
+test "the winner is saved even if the reader goes away" with scenarios {
+  with_tunable(() => {
+    process = start_command("tune study.json {tune_burst} --save tuned.json")
+    process.close_output()
+    expect process.wait_for_exit(1m) == 141 and read_file("tuned.json") is not none
+  })
+}
+
+test "a study that's saved over itself survives a crash or a failing disk" with scenarios {
+  with_tunable(() => {
+    write_file("study.json", tunable_json.replace(`"seconds": 60`, `"seconds": 1`))
+    scenarios.check_all_or_nothing("tune study.json -g burst --vary max_watts=1 --save study.json")
+  })
+}
+
+test "two runs that save to one file at once leave one of their studies, whole" with scenarios {
+  with_tunable(() => {
+    write_file("study.json", tunable_json.replace(`"seconds": 60`, `"seconds": 1`))
+    scenarios.check_concurrent(
+      "tune study.json -g burst --vary max_watts=1 --save tuned.json",
+      "tune study.json -g steady --vary max_watts=1 --save tuned.json",
+    )
   })
 }

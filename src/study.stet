@@ -47,6 +47,17 @@ fn describe(slip: Slip) -> Text {
   }
 }
 
+// Returns text that `parse` reads as this very study.
+pub fn format(study: Study) -> Text { json.pretty(json.encode(study)) + "\n" }
+
+// An older governor of that name is left out.
+pub fn Study.with_last_governor(self, name: Str, entrant: Governor) -> Study {
+  var governors = copy @governors
+  governors.retain((other, _) => other != name)
+  governors[name] = entrant
+  Study { ..self, governors }
+}
+
 pub fn Study.governor(self, name: Str) -> read Governor {
   @governors.get(name) else fail not_listed("governor", name, @governors.keys())
 }

@@ -1,5 +1,7 @@
 import tasks
 import ./fixtures { tiny_json, tiny_study_json }
+import ./handset { Link }
+import ./setups { Setup }
 
 fn complaint(sound: Str, unsound: Str) -> Text {
   _ = parse(tiny_study_json().replace(sound, unsound)) catch e { return e.message }
@@ -129,4 +131,17 @@ test "a field that's left out has the default that README.md gives" {
     .replace(`"fps": 10`, `"fps": 10, "jitter_percent": 0`)
     .replace(`"computing": 12`, `"computing": 12, "count": 1`)
   expect parse(spelled_out) == parse(tiny_study_json())
+}
+
+test "a study reads back just as it was written out, in the same order" (seed: u64) {
+  setup = Setup(seed)
+  links = ["a", "b", "c"].map(name => Link { from: name, to: "d", watts_per_c: 1e-300 })
+  written = Study {
+    handset: Handset { ..setup.handset, links: copy links[..] },
+    governors: Map.of_pairs([("z\"\u{1b}é", setup.governor), ("a", Governor {})]),
+    scenarios: Map.of_pairs([("s", Scenario { ..setup.scenario, seed })]),
+  }
+
+  read_back = parse(format(written))
+  expect read_back == written and format(read_back) == format(written)
 }

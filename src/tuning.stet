@@ -22,6 +22,12 @@ pub fn tune(study: Study, name: Str, candidates: [Candidate], goal: Goal) -> Tun
   Tuning { tries, winner }
 }
 
+// The study with the winner as its last governor, if there is a winner.
+pub fn Tuning.add_winner_to(self, study: Study) -> Study? {
+  tested = @tries[try @winner].tested else panic("the winner wasn't skipped")
+  study.with_last_governor(tested.entry.governor, tested.governor)
+}
+
 fn run(study: Study, name: Str, candidate: Candidate) -> Try {
   governor = candidate.governor else return Try { values: candidate.values, tested: none }
   entry = Entry { governor: name, trials: verdict.try_everywhere(study, governor) }
