@@ -37,8 +37,19 @@ fn read_amount(option: Str, text: Str) -> Number {
 
 pub type Grade = not_safe | inside_margin | too_little_charge | passes
 
+pub spec fn Goal.is_met_by(self, entry: Entry) -> Bool {
+  entry.trials.sum(trial => trial.outcome.charged_milliwatt_hours) >= @min_milliwatt_hours
+    and every trial in entry.trials {
+      trial.outcome.peak_case_c <= @limit_c
+        and trial.outcome.peak_case_c <= @max_peak_c
+        and not trial.outcome.has_shut_down
+    }
+}
+
 // The first that applies.
 pub fn Goal.grade(self, entry: Entry) -> Grade {
+  claim (result == :passes) == @is_met_by(entry)
+
   if not entry.is_safe(@limit_c) { return :not_safe }
   if not entry.trials.all(trial => trial.outcome.peak_case_c <= @max_peak_c) {
     return :inside_margin

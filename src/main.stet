@@ -14,9 +14,6 @@ import ./tuning
 import ./verdict
 import ./wiring
 
-// No command runs a miswired phone.
-claim before simulation.run(handset, _, _, _) { wiring.is_sound(handset) }
-
 // Steps heat through an invented phone, and compares the governors that divide its power.
 type Command =
   | compare(study: cli.File)  // try every governor in every scenario, and recommend one
@@ -75,6 +72,8 @@ fn answer(command: Command) -> Answer {
 }
 
 fn compare(studied: Study) -> Answer {
+  proved require wiring.is_sound(studied.handset)
+
   judged = verdict.judge(studied)
   Answer {
     text: report.format(judged, studied.handset.case_limit_c),
@@ -83,6 +82,8 @@ fn compare(studied: Study) -> Answer {
 }
 
 fn draw_timeline(studied: Study, options: TimelineOptions) -> Text {
+  proved require wiring.is_sound(studied.handset)
+
   scenario = studied.scenario(options.scenario)
   around = enclosure(options.cover)
   lanes = studied.governors.map((name, entrant) => {
@@ -94,12 +95,16 @@ fn draw_timeline(studied: Study, options: TimelineOptions) -> Text {
 }
 
 fn trace_run(studied: Study, options: TraceOptions) -> Text {
+  proved require wiring.is_sound(studied.handset)
+
   entrant = studied.governor(options.governor)
   scenario = studied.scenario(options.scenario)
   trace_csv.format(simulation.run(studied.handset, entrant, scenario, enclosure(options.cover)))
 }
 
 fn tune(studied: Study, options: TuneOptions) -> Answer {
+  proved require wiring.is_sound(studied.handset)
+
   planned = sweep.plan(studied.governor(options.governor), options.vary)
   aim = Goal(studied.handset.case_limit_c, options.margin, options.charge)
   tuned = tuning.tune(studied, "{options.governor}-tuned", planned.candidates, aim)

@@ -9,6 +9,7 @@ import ./heat { step_ms, steps_per_second }
 import ./instant { Instant }
 import ./sensor { Probe }
 import ./swings { Swings }
+import ./wiring
 import ./work { Speed, micros_per_second }
 import ./workload { Phase, Playback }
 
@@ -66,6 +67,9 @@ spec fn stays_on(handset: Handset, history: [List<F64>]) -> Bool {
 }
 
 pub fn run(handset: Handset, governor: Governor, scenario: Scenario, enclosure: Enclosure) -> Run {
+  // No command runs a miswired phone.
+  proved require wiring.is_sound(handset)
+
   // Every frame of the scenario is counted exactly once.
   claim result.outcome.frames.on_time + result.outcome.frames.late + result.outcome.frames.dropped
     == workload.frame_count(scenario.phases)

@@ -5,6 +5,7 @@ import ./governor { Governor }
 import ./handset { Celsius }
 import ./simulation { Outcome }
 import ./study { Study }
+import ./wiring
 
 pub data Trial { scenario: Text, enclosure: Enclosure, outcome: Outcome }
 
@@ -14,6 +15,7 @@ pub data Entry { governor: Text, trials: List<Trial> }
 pub data Verdict { entries: List<Entry>, recommended: Size? }
 
 pub fn judge(study: Study) -> Verdict {
+  proved require wiring.is_sound(study.handset)
   claim result.entries.size == study.governors.size
 
   // Each governor has an entry under its own name, with the results of all of its own runs.
@@ -58,10 +60,19 @@ pub fn judge(study: Study) -> Verdict {
   }
 
   recommended = recommend(entries, study.handset.case_limit_c)
+  if recommended is some(i) {
+    proof peaks_bound_runs(
+      entries[i].trials,
+      study,
+      study.governors.values()[i],
+      study.handset.case_limit_c,
+    )
+  }
+
   Verdict { entries, recommended }
 }
 
-spec fn is_complete(trials: [Trial], study: Study) -> Bool {
+pub spec fn is_complete(trials: [Trial], study: Study) -> Bool {
   every name, _ in study.scenarios {
     has_trial(trials, name, :open_air) and has_trial(trials, name, :cover)
   }
@@ -73,7 +84,7 @@ spec fn has_trial(trials: [Trial], scenario: Str, enclosure: Enclosure) -> Bool 
 
 // Each trial's outcome is that of this governor, in the scenario and enclosure that the trial
 // names.
-spec fn is_record_of(trials: [Trial], study: Study, entrant: Governor) -> Bool {
+pub spec fn is_record_of(trials: [Trial], study: Study, entrant: Governor) -> Bool {
   trials.size == 2 * study.scenarios.size and every trial in trials {
     study.scenarios.get(trial.scenario) is some(scenario)
       and simulation.run(study.handset, entrant, scenario, trial.enclosure) returns _
@@ -84,7 +95,22 @@ spec fn is_record_of(trials: [Trial], study: Study, entrant: Governor) -> Bool {
   }
 }
 
+// The peak of a trial bounds the case at every step of its run.
+pub proof fn peaks_bound_runs(trials: [Trial], study: Study, entrant: Governor, limit: F64) {
+  require wiring.is_sound(study.handset)
+  require is_complete(trials, study) and is_record_of(trials, study, entrant)
+  require every trial in trials { trial.outcome.peak_case_c <= limit }
+  claim every _, scenario in study.scenarios {
+    every enclosure: Enclosure {
+      if simulation.run(study.handset, entrant, scenario, enclosure) returns run {
+        body.stays_within(study.handset, run.history, limit)
+      }
+    }
+  }
+}
+
 pub fn try_everywhere(study: Study, entrant: Governor) -> List<Trial> {
+  proved require wiring.is_sound(study.handset)
   claim is_complete(result, study)
   claim is_record_of(result, study, entrant)
 
@@ -121,7 +147,7 @@ pub fn Entry.charged_milliwatt_hours(self) -> Int {
   @trials.sum(trial => trial.outcome.charged_milliwatt_hours)
 }
 
-spec fn missed_frames(entry: Entry) -> Int {
+pub spec fn missed_frames(entry: Entry) -> Int {
   entry.trials.sum(trial => trial.outcome.frames.late + trial.outcome.frames.dropped)
 }
 
