@@ -14,6 +14,10 @@ import ./tuning
 import ./verdict
 import ./wiring
 
+// No file is changed in any other way.
+claim never uses files except [io.read_text, io.save]
+claim never uses io.save except [tune]
+
 // Steps heat through an invented phone, and compares the governors that divide its power.
 type Command =
   | compare(study: cli.File)  // try every governor in every scenario, and recommend one
@@ -104,6 +108,18 @@ fn trace_run(studied: Study, options: TraceOptions) -> Text {
 
 fn tune(studied: Study, options: TuneOptions) -> Answer {
   proved require wiring.is_sound(studied.handset)
+
+  // What's saved is this study, with a winner that passes added, and nothing else changed.
+  claim before io.save(_, contents, _) {
+    any tuning.tune(_, name, _, aim) returned tuned {
+      tuned.winner is some(i)
+        and tuned.tries[i].tested is some(won)
+        and aim.is_met_by(won.entry)
+        and any study.format(saved) returned text {
+          contents == text.bytes and study.adds_governor(saved, studied, name, won.governor)
+        }
+    }
+  }
 
   planned = sweep.plan(studied.governor(options.governor), options.vary)
   aim = Goal(studied.handset.case_limit_c, options.margin, options.charge)

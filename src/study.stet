@@ -9,7 +9,7 @@ pub data Study { handset: Handset, governors: Map<Text, Governor>, scenarios: Ma
   where not governors.is_empty(), "needs at least one governor",
     not scenarios.is_empty(), "needs at least one scenario"
 
-Study is Json
+pub Study is Json
 
 pub data Invalid { message: Text }
 
@@ -48,10 +48,30 @@ fn describe(slip: Slip) -> Text {
 }
 
 // Returns text that `parse` reads as this very study.
-pub fn format(study: Study) -> Text { json.pretty(json.encode(study)) + "\n" }
+pub fn format(study: Study) -> Text {
+  claim json.means(result, study)
+
+  json.pretty(json.encode(study)) + "\n"
+}
+
+// `after` has this governor last, and is otherwise just as `before` is.
+pub spec fn adds_governor(after: Study, before: Study, name: Str, entrant: Governor) -> Bool {
+  identical(after.handset, before.handset)
+    and identical(after.scenarios, before.scenarios)
+    and after.governors.keys().last() is some(last)
+    and last == name
+    and identical(after.governors.get(name), some(entrant))
+    and every other: Text {
+      if other != name {
+        identical(after.governors.get(other), before.governors.get(other))
+      }
+    }
+}
 
 // An older governor of that name is left out.
 pub fn Study.with_last_governor(self, name: Str, entrant: Governor) -> Study {
+  claim adds_governor(result, self, name, entrant)
+
   var governors = copy @governors
   governors.retain((other, _) => other != name)
   governors[name] = entrant
