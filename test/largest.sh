@@ -54,3 +54,11 @@ code=0
 test "$code" -eq 2
 test ! -s out
 grep -q 'handset.stores.lid: no links' err
+
+# As many combinations as tune takes, of which 1 + 2 + ... + 50 can't release.
+sed 's/"seconds": 60/"seconds": 5/' "$(dirname "$0")/tunable.json" > tunable.json
+"$PROGRAM" tune tunable.json -g burst \
+  --vary 'zones[0].trip_c=30.1:40:0.1' --vary 'zones[0].release_c=25.1:35:0.1' > out
+test "$(grep -c 'passes$' out)" -eq $((1 + 10000 - 1275))
+test "$(grep -c 'skipped$' out)" -eq 1275
+grep -q '^  10000  *40  *35 ' out

@@ -41,3 +41,21 @@ fi
 
 expect_exit 0 "$PROGRAM" --help
 expect_text out usage
+
+# Tuning the example finds a better governor, which is saved over the study.
+cp "$example" study.json
+expect_exit 0 "$PROGRAM" tune study.json -g smooth --save study.json \
+  --vary 'zones[0].target_c=43:43.8:0.4' --vary 'zones[0].watts_per_c=0.6,2.4'
+expect_text out 'Recommended: zones[0].target_c=43.8 zones[0].watts_per_c=2.4'
+grep -q '^  6 .* 10,566 .* passes$' out
+expect_exit 0 "$PROGRAM" compare study.json
+expect_text out 'Recommended: smooth-tuned'
+grep -q '^  smooth  .* 22,802 .* safe$' out
+grep -q '^  smooth-tuned .* 10,566 .* safe$' out
+
+mkdir folder
+for unwritable in folder missing/tuned.json; do
+  expect_exit 3 "$PROGRAM" tune "$example" -g capped --vary max_watts=3.4 --save "$unwritable"
+  expect_text out 'Recommended: capped as given'
+  expect_text err "the study wasn't saved"
+done
