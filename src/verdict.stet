@@ -85,14 +85,17 @@ spec fn has_trial(trials: [Trial], scenario: Str, enclosure: Enclosure) -> Bool 
 // Each trial's outcome is that of this governor, in the scenario and enclosure that the trial
 // names.
 pub spec fn is_record_of(trials: [Trial], study: Study, entrant: Governor) -> Bool {
-  trials.size == 2 * study.scenarios.size and every trial in trials {
-    study.scenarios.get(trial.scenario) is some(scenario)
-      and simulation.run(study.handset, entrant, scenario, trial.enclosure) returns _
-      and identical(
-        trial.outcome,
-        simulation.run(study.handset, entrant, scenario, trial.enclosure).outcome,
-      )
-  }
+  trials.size == 2 * study.scenarios.size
+    and every trial in trials { is_run_of(trial, study, entrant) }
+}
+
+spec fn is_run_of(trial: Trial, study: Study, entrant: Governor) -> Bool {
+  study.scenarios.get(trial.scenario) is some(scenario)
+    and simulation.run(study.handset, entrant, scenario, trial.enclosure) returns _
+    and identical(
+      trial.outcome,
+      simulation.run(study.handset, entrant, scenario, trial.enclosure).outcome,
+    )
 }
 
 // The peak of a trial bounds the case at every step of its run.
@@ -116,6 +119,8 @@ pub fn try_everywhere(study: Study, entrant: Governor) -> List<Trial> {
 
   var trials = List<Trial>()
   for name, scenario in study.scenarios {
+    invariant every trial in trials { is_run_of(trial, study, entrant) }
+
     for enclosure in Enclosure.all {
       outcome = simulation.run(study.handset, entrant, scenario, enclosure).outcome
       trials.push(Trial { scenario: name, enclosure, outcome })
