@@ -23,7 +23,7 @@ type Command =
   | compare(study: cli.File)  // try every governor in every scenario, and recommend one
   | timeline(study: cli.File, TimelineOptions)  // draw every governor's way through one scenario
   | trace(study: cli.File, TraceOptions)  // print one run as CSV, a row for each second
-  | tune(study: cli.File, TuneOptions)  // try a governor with other settings, and recommend some
+  | tune(study: cli.File, TuneOptions)  // find the best settings for one governor
 
 data TimelineOptions {
   scenario: Text,
@@ -111,8 +111,9 @@ fn tune(studied: Study, options: TuneOptions) -> Answer {
 
   // What's saved is this study, with a winner that passes added, and nothing else changed.
   claim before io.save(_, contents, _) {
-    any tuning.tune(_, name, _, aim) returned tuned {
-      tuned.winner is some(i)
+    any tuning.tune(tried, name, _, aim) returned tuned {
+      identical(tried, studied)
+        and tuned.winner is some(i)
         and tuned.tries[i].tested is some(won)
         and aim.is_met_by(won.entry)
         and any study.format(saved) returned text {
