@@ -9,6 +9,7 @@ Build it with `stet build`, which writes tmp/main.
     tmp/main compare examples/ember.json
     tmp/main timeline examples/ember.json --scenario game --cover
     tmp/main trace examples/ember.json --governor burst --scenario game > tmp/burst.csv
+    tmp/main tune examples/ember.json --governor capped --vary max_watts=2.8:3.6:0.1
 
 `compare` prints a table for each run, and the verdict. `trace` prints one run as CSV, with a row
 for each second. `timeline` draws a scenario, as in these two of the example's governors:
@@ -21,8 +22,8 @@ for each second. `timeline` draws a scenario, as in these two of the example's g
               heat     ▅▅▅▅▅▅▅▅▅▅▅▅▅▅▅▅▅▅▅▅▅▅▅▅▅▅▄▄▄▄▄▄▄▄▄▄▄▄▄▄▄▄▄▄▄▄▄▄▄▄▄▄▄▄▄▄▄▄▄▄
               case     ▁▂▂▂▃▃▃▄▄▄▄▅▅▅▅▅▆▆▆▆▆▆▇▇▇▇▇▇▇▇▇▇▇▇▇▇▇▇▇▇▇▇▇▇▇▇▇▇▇▇▇▇▇▇▇▇▇▇▇▇
 
-The exit code is 1 if `compare` can't recommend any governor, 2 for a wrong command or study, and 3
-if output was lost.
+The exit code is 1 if `compare` or `tune` has nothing to recommend, 2 for a wrong command or study,
+and 3 if output was lost or a study couldn't be saved.
 
 ## Reading the results
 - A frame is **on time** if both processors finish it before the next is due, and **late** if they
@@ -38,6 +39,40 @@ if output was lost.
   whatever smaller swings it had on the way.
 - A governor is **safe** if the case never passed its limit and the phone never shut down. The safe
   one with the fewest late and dropped frames is recommended.
+
+## Tuning a governor
+`tune` tries a governor as given, and then with every combination of some values, up to 10,000. Each
+try runs in every scenario, in open air and in the cover. The tries share all the cores.
+
+    tmp/main tune examples/ember.json -g smooth --margin 0.2 --charge 12 --save tmp/tuned.json \
+      --vary 'zones[0].target_c=43:43.8:0.4' --vary 'zones[0].watts_per_c=0.6,2.4'
+
+prints:
+
+    Tuning smooth, with a case limit of 44 °C, a margin of 0.2 °C and a minimum charge of 12 Wh
+      try    zones[0].target_c  zones[0].watts_per_c  missed frames  share  charged Wh  peak case °C
+      given               42.4                   0.6         22,802   4.0%       11.73          43.8  too little charge
+      1                     43                   0.6         14,817   2.6%       12.71          44.1  fails 1 of 6 runs; too hot in summer-match, cover
+      2                     43                   2.4         20,253   3.6%       13.40          43.4  passes
+      3                   43.4                   0.6          9,320   1.6%       13.40          44.3  fails 1 of 6 runs; too hot in summer-match, cover
+      4                   43.4                   2.4         15,017   2.6%       13.91          43.7  passes
+      5                   43.8                   0.6          6,718   1.2%       13.84          44.5  fails 1 of 6 runs; too hot in summer-match, cover
+      6                   43.8                   2.4         10,566   1.9%       14.44          44.0  inside the margin
+
+    Recommended: zones[0].target_c=43.4 zones[0].watts_per_c=2.4
+
+| Option | |
+|-|-|
+| `--vary SETTING=VALUES` | One for each setting. The last changes fastest. |
+| SETTING | `period_ms`, `max_watts`, `headroom_percent`, a weight of weighted sharing (`sharing.graphics`), or any number that a zone's type takes (`zones[0].target_c`). The study needn't give it. |
+| VALUES | A list with commas, of plain decimals or `FROM:TO:STEP`, which counts up exactly and never passes TO. A value that a study would refuse is refused before anything runs. |
+| `--margin C` | How many °C a try's highest peak has to be below the case limit. The default is 0. |
+| `--charge WH` | How many Wh a try has to charge in all of its runs, before the table rounds that. The default is 0. |
+| `--save FILE` | Writes the whole study, with the winner as its last governor, `NAME-tuned`, in place of any older one. FILE may be the study itself. It's left as it was if there's no winner, or if it can't be written. |
+
+A try **passes** if it's safe, keeps the margin and charges enough. Those that pass are ranked as
+`compare` ranks governors, and the last tie goes to the earliest. A combination that leaves a
+`release_c` at or above its `trip_c` is skipped.
 
 ## Writing a study
 A study is one JSON file with a `handset`, named `governors` and named `scenarios`. Start from a
@@ -114,6 +149,15 @@ Proved, for every run that finishes:
   stores are joined, is only tested.
 - **The full bar.** A column's `on time` bar is `█` exactly when it has frames, and at most one in
   a hundred was late or dropped. Which frames a column has, and every other bar, is only tested.
+- **Tuning.** The winner passes, so under it no store of the case is ever above the limit or inside
+  the margin. If any try passes there's a winner, and none that passes missed fewer frames. Each try
+  has the results of its own governor's runs, just as `compare` gets them. It's only tested that
+  this governor has the values in its row, which combinations are tried or skipped, how C and WH
+  become a highest peak and a count of mWh, and how ties are broken.
+- **Saving.** Only `tune` writes a file, and only with a winner that passes. It writes JSON for the
+  study that it ran, with the winner last, and the handset, the scenarios and each governor of
+  another name unchanged. It's only tested that `compare` accepts that file and gives the same
+  results, and that a failed save leaves the old file.
 
 Only tested:
 - **Whole runs,** against a plain model in src/model.tests, on made-up phones with four stores and
