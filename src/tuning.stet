@@ -4,11 +4,11 @@ import ./body { Enclosure }
 import ./goal { Goal }
 import ./governor { Governor }
 import ./number { Number }
+import ./simulation
 import ./study { Study }
 import ./sweep { Candidate }
 import ./verdict { Entry }
 import ./wiring
-import ./simulation
 
 pub data Tested { governor: Governor, entry: Entry }
 
