@@ -1,13 +1,17 @@
 # Notes
 
 ## Open questions about the spec
-- **Does `--charge` count fractions of a milliwatt hour?** We say no. It takes the total that
-  `compare` ranks by and rounds for its table, in which each run counts its whole mWh. So a try can
-  be told `too little charge` when its fractions, under 1 mWh a run, would have made up the gap.
+- **May `compare --scenario` recommend a governor that's too hot in a scenario that wasn't named?**
+  We say no. The ticket ranks by the named scenarios alone, but SPEC.md and rule 1 say "in any
+  scenario". So every scenario still runs, and such a governor is ruled out, as is one that shuts
+  down there. On the example, `-s game` recommends `smooth`, since `eager` fails in `summer-match`.
+- **Should that governor's row still say `safe`?** We say yes, since the ticket has the overall
+  table cover just the named runs. A line below the table says why it's ruled out, if it ranks above
+  the winner or there's no winner. One that ranks below the winner gets no warning.
 
 ## Rules that must always hold
 1. A governor that breaks the case limit in any scenario, in open air or in the cover, is never
-   recommended.
+   recommended, whichever scenarios are named.
 2. Every frame is counted once: on time, late or dropped.
 3. Each part runs only at one of its listed speed levels.
 4. The parts are never given more than the allowance, unless all are at their lowest levels.
@@ -24,13 +28,17 @@
 11. Each row of `tune` has the figures that `compare` gives for a governor with those values.
 12. In a saved study, the winner gets just the results that `tune` showed, and every other governor
     gets the results it had.
+13. A scenario's two tables are the same, whichever other scenarios are named with it.
+14. `compare` prints the same with every scenario named as with none.
 
 ## Other rules
 - A run ends with its last phase. Whoever wants later heat counted adds a rest.
 - In a cover, the limit applies to the phone's own case, and not to the cover's outside.
 - One step above the limit breaks it. Reaching it or settling at it doesn't. There's no margin but
   `tune`'s, so rounding may decide an exact landing.
-- The safe governor that misses the fewest frames wins, and charging only breaks ties.
+- Of the governors that are safe in every scenario, the one that misses the fewest frames in the
+  named scenarios wins, and charging only breaks ties. Ties go by the named scenarios too.
+- Of several scenario names that the study doesn't have, the first that's given is refused.
 - Leakage and background heat are outside the allowance. A governor only notices them by its
   sensors.
 - A waiting frame's finish is rounded up, for each frame, even where that loses a tie.
@@ -68,6 +76,8 @@
 - A combination is skipped by how it leaves a zone once all of its values are in.
 - The margin is worked out in exact decimals, from the peak before it's rounded. So a peak of 43.7
   is 0.3 below a limit of 44.
+- `--charge` counts each run's whole mWh, as `compare`'s total does. So a try can be told
+  `too little charge` when its fractions, under 1 mWh a run, would have made up the gap.
 - A try's number has no commas.
 - `--save` saves the governor as given if that wins. It writes the study as `tune` read it, laid out
   afresh and with its defaults spelled out, so an edit to FILE in the meantime is lost.
