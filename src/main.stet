@@ -78,7 +78,7 @@ fn answer(command: Command) -> Answer {
 fn compare(studied: Study) -> Answer {
   proved require wiring.is_sound(studied.handset)
 
-  judged = verdict.judge(studied)
+  judged = verdict.judge(studied, Set.of(studied.scenarios.keys()))
   Answer {
     text: report.format(judged, studied.handset.case_limit_c),
     exit_code: if judged.recommended is none { exit_none_recommended } else { 0 },

@@ -62,7 +62,7 @@ test "tune agrees with compare on governors copied by hand, and so does the stud
     scenarios: Map.of_pairs([("s", setup.scenario)]),
   }
 
-  compared = verdict.judge(by_hand)
+  compared = verdict.judge(by_hand, Set.of(["s"]))
   planned = sweep.plan(setup.governor, ["max_watts=4.5,1.25", "period_ms=20:500:480"])
   aim = Goal(by_hand.handset.case_limit_c, margin: "0", charge: "0")
   tuned = tune(by_hand, "new", planned.candidates, aim)
@@ -72,6 +72,6 @@ test "tune agrees with compare on governors copied by hand, and so does the stud
 
   best = tuned.winner else return
   saved = study.format(tuned.add_winner_to(by_hand) else panic("there's a winner"))
-  expect verdict.judge(study.parse(saved)).entries.map(entry => entry.trials)
+  expect verdict.judge(study.parse(saved), Set.of(["s"])).entries.map(entry => entry.trials)
     == results + [results[best]]
 }

@@ -12,9 +12,12 @@ pub data Trial { scenario: Text, enclosure: Enclosure, outcome: Outcome }
 // One governor's results.
 pub data Entry { governor: Text, trials: List<Trial> }
 
-pub data Verdict { entries: List<Entry>, recommended: Size? }
+// `entries` have every run, and say who's safe. `counted` are the same governors with just the runs
+// of the chosen scenarios, by which they're ranked.
+pub data Verdict { entries: List<Entry>, counted: List<Entry>, recommended: Size? }
 
-pub fn judge(study: Study) -> Verdict {
+// Every scenario is run, since a governor that fails in any of them can't be recommended.
+pub fn judge(study: Study, chosen: Set<Text>) -> Verdict {
   proved require wiring.is_sound(study.handset)
   claim result.entries.size == study.governors.size
 
@@ -25,12 +28,22 @@ pub fn judge(study: Study) -> Verdict {
       and is_record_of(entry.trials, study, study.governors.values()[i])
   }
 
+  // What's counted for a governor is its runs in the chosen scenarios, unchanged and in order.
+  claim result.counted.size == result.entries.size
+  claim every i, entry in result.entries {
+    result.counted[i].governor == entry.governor
+      and identical(
+        result.counted[i].trials,
+        entry.trials.filter(trial => chosen.has(trial.scenario)),
+      )
+  }
+
   // Whoever follows the recommendation never holds a case that's over the limit.
   claim if result.recommended is some(i) {
-    study.governors.get(result.entries[i].governor) is some(chosen)
+    study.governors.get(result.entries[i].governor) is some(winner)
       and every _, scenario in study.scenarios {
         every enclosure: Enclosure {
-          if simulation.run(study.handset, chosen, scenario, enclosure) returns run {
+          if simulation.run(study.handset, winner, scenario, enclosure) returns run {
             body.stays_within(study.handset, run.history, study.handset.case_limit_c)
           }
         }
@@ -44,13 +57,15 @@ pub fn judge(study: Study) -> Verdict {
     }
   }
 
-  // If any governor stayed safe, one is recommended, and none of the safe ones missed fewer frames.
-  claim every entry in result.entries {
+  // If any governor stayed safe, one is recommended, and none of the safe ones missed fewer frames
+  // in the chosen scenarios.
+  claim every j, entry in result.entries {
     if entry.trials.all(
       trial => trial.outcome.peak_case_c <= study.handset.case_limit_c
         and not trial.outcome.has_shut_down
     ) {
-      result.recommended is some(i) and missed_frames(result.entries[i]) <= missed_frames(entry)
+      result.recommended is some(i)
+        and missed_frames(result.counted[i]) <= missed_frames(result.counted[j])
     }
   }
 
@@ -59,7 +74,8 @@ pub fn judge(study: Study) -> Verdict {
     entries.push(Entry { governor: name, trials: try_everywhere(study, entrant) })
   }
 
-  recommended = recommend(entries, study.handset.case_limit_c)
+  counted = entries.map(entry => entry.within(chosen))
+  recommended = recommend(entries, counted, study.handset.case_limit_c)
   if recommended is some(i) {
     proof peaks_bound_runs(
       entries[i].trials,
@@ -69,7 +85,7 @@ pub fn judge(study: Study) -> Verdict {
     )
   }
 
-  Verdict { entries, recommended }
+  Verdict { entries, counted, recommended }
 }
 
 pub spec fn is_complete(trials: [Trial], study: Study) -> Bool {
@@ -136,6 +152,10 @@ pub fn Trial.is_safe(self, limit_c: Celsius) -> Bool {
   @keeps_limit(limit_c) and not @outcome.has_shut_down
 }
 
+fn Entry.within(self, chosen: Set<Text>) -> Entry {
+  Entry { governor: @governor, trials: @trials.filter(trial => chosen.has(trial.scenario)) }
+}
+
 pub fn Entry.is_safe(self, limit_c: Celsius) -> Bool {
   @trials.all(trial => trial.is_safe(limit_c))
 }
@@ -156,21 +176,22 @@ pub spec fn missed_frames(entry: Entry) -> Int {
   entry.trials.sum(trial => trial.outcome.frames.late + trial.outcome.frames.dropped)
 }
 
-// Returns the position of the best safe entry. Of equals, it's the first.
-fn recommend(entries: [Entry], limit_c: Celsius) -> Size? {
+// Returns the position of the safe entry whose counted runs are best. Of equals, it's the first.
+fn recommend(entries: [Entry], counted: [Entry], limit_c: Celsius) -> Size? {
+  require counted.size == entries.size
   claim if result is some(i) { i < entries.size and entries[i].is_safe(limit_c) }
 
   // If any entry is safe, one is recommended, and no safe entry missed fewer frames.
-  claim every entry in entries {
+  claim every j, entry in entries {
     if entry.is_safe(limit_c) {
-      result is some(i) and missed_frames(entries[i]) <= missed_frames(entry)
+      result is some(i) and missed_frames(counted[i]) <= missed_frames(counted[j])
     }
   }
 
   var best: Size? = none
   for i, entry in entries {
     if not entry.is_safe(limit_c) { continue }
-    if best is some(leader) and not entry.beats(entries[leader]) { continue }
+    if best is some(leader) and not counted[i].beats(counted[leader]) { continue }
     best = i
   }
 
