@@ -20,10 +20,14 @@ claim never uses io.save except [tune]
 
 // Steps heat through an invented phone, and compares the governors that divide its power.
 type Command =
-  | compare(study: cli.File)  // try every governor in every scenario, and recommend one
+  | compare(study: cli.File, CompareOptions)    // try every governor everywhere, and recommend one
   | timeline(study: cli.File, TimelineOptions)  // draw every governor's way through one scenario
-  | trace(study: cli.File, TraceOptions)  // print one run as CSV, a row for each second
-  | tune(study: cli.File, TuneOptions)  // find the best settings for one governor
+  | trace(study: cli.File, TraceOptions)        // print one run as CSV, a row for each second
+  | tune(study: cli.File, TuneOptions)          // find the best settings for one governor
+
+data CompareOptions {
+  scenarios: List<Text>,  // show and rank by just these; the winner must still be safe in all
+}
 
 data TimelineOptions {
   scenario: Text,
@@ -45,6 +49,8 @@ data TuneOptions {
 } where not vary.is_empty(), "--vary is needed"
 
 Command is cli.Cli
+
+CompareOptions is cli.Cli { scenarios as "-s --scenario NAME" }
 
 TimelineOptions is cli.Cli { scenario as "-s --scenario NAME" }
 
@@ -68,17 +74,17 @@ data Answer { text: Text, exit_code: u8 = 0 }
 
 fn answer(command: Command) -> Answer {
   match command {
-    :compare(file) => compare(load(file))
+    :compare(file, options) => compare(load(file), options)
     :timeline(file, options) => Answer { text: draw_timeline(load(file), options) }
     :trace(file, options) => Answer { text: trace_run(load(file), options) }
     :tune(file, options) => tune(load(file), options)
   }
 }
 
-fn compare(studied: Study) -> Answer {
+fn compare(studied: Study, options: CompareOptions) -> Answer {
   proved require wiring.is_sound(studied.handset)
 
-  judged = verdict.judge(studied, Set.of(studied.scenarios.keys()))
+  judged = verdict.judge(studied, studied.choose_scenarios(options.scenarios))
   Answer {
     text: report.format(judged, studied.handset.case_limit_c),
     exit_code: if judged.recommended is none { exit_none_recommended } else { 0 },

@@ -1,6 +1,9 @@
 // These tests run the real main on a simulated machine.
+import json
 import server/scenarios { CommandResult, read_file, run_command, start_command, write_file }
 import ./fixtures { tiny_study_json }
+import ./governor { Governor }
+import ./simulation { Scenario }
 
 const tiny_report: Str = embed "../test/tiny.report"
 const round_report: Str = embed "../test/round.report"
@@ -111,6 +114,8 @@ test "a name can't send control characters to the terminal" with scenarios {
     )
     answered = run_command("compare odd.json")
     expect answered.exit_code == 0 and not answered.stdout.contains("\u{1b}")
+    named = run_command("compare odd.json -s r\u{1b}t")
+    expect named.stdout.contains("Overall (r") and not named.stdout.contains("\u{1b}")
   })
 }
 
@@ -650,5 +655,232 @@ test "two runs that save to one file at once leave one of their studies, whole" 
       "tune study.json -g burst --vary max_watts=1 --save tuned.json",
       "tune study.json -g steady --vary max_watts=1 --save tuned.json",
     )
+  })
+}
+
+// The handset and the game of tunable.json, with three more scenarios.
+fn four_scenarios() -> Study {
+  more = json.decode_strict<Map<Text, Scenario>>(`
+    {
+      "camera": {"air_c": 25, "phases": [{"seconds": 8, "fps": 60, "frames": [{"computing": 22, "graphics": 9}]}, {"seconds": 4}]},
+      "reading": {"air_c": 22, "charge_watt_hours": 1, "phases": [{"seconds": 20, "fps": 10, "frames": [{"computing": 10, "graphics": 4}]}]},
+      "pocket": {"air_c": 28, "phases": [{"seconds": 10}]}
+    }
+    `)
+  var studied = study.parse(tunable_json)
+  for name, scenario in more { studied.scenarios[name] = scenario }
+  studied
+}
+
+fn with_study(studied: Study, scene: fn()) {
+  scenarios.run(main, autostart: false, files: [("study.json", study.format(studied))], scene)
+}
+
+fn compare_with(options: Str) -> CommandResult { run_command("compare study.json {options}") }
+
+const game_tables = """
+  game, open air
+    governor  on time  late  dropped  charged Wh  swings  ripple °C  peak case °C
+    steady      1,176   624        0        0.07       0        0.0          34.4
+    burst       1,018   434      348        0.17       3        3.9          36.5
+
+  game, cover
+    governor  on time  late  dropped  charged Wh  swings  ripple °C  peak case °C
+    steady      1,123   677        0        0.02       0        0.0          36.5
+    burst         680   622      498        0.11       2        3.9          36.8
+
+
+  """
+
+const camera_tables = """
+  camera, open air
+    governor  on time  late  dropped  charged Wh  swings  ripple °C  peak case °C
+    steady        252   170       58        0.00       0        0.0          31.9
+    burst         480     0        0        0.00       0        0.0          33.5
+
+  camera, cover
+    governor  on time  late  dropped  charged Wh  swings  ripple °C  peak case °C
+    steady        258   165       57        0.00       0        0.0          32.0
+    burst         480     0        0        0.00       0        0.0          33.5
+
+
+  """
+
+const reading_tables = """
+  reading, open air
+    governor  on time  late  dropped  charged Wh  swings  ripple °C  peak case °C
+    steady        200     0        0        0.10       0        0.0          26.5
+    burst         200     0        0        0.10       0        0.0          27.2
+
+  reading, cover
+    governor  on time  late  dropped  charged Wh  swings  ripple °C  peak case °C
+    steady        200     0        0        0.10       0        0.0          27.3
+    burst         200     0        0        0.10       0        0.0          28.1
+
+
+  """
+
+const pocket_tables = """
+  pocket, open air
+    governor  on time  late  dropped  charged Wh  swings  ripple °C  peak case °C
+    steady          0     0        0        0.00       0        0.0          28.0
+    burst           0     0        0        0.00       0        0.0          28.0
+
+  pocket, cover
+    governor  on time  late  dropped  charged Wh  swings  ripple °C  peak case °C
+    steady          0     0        0        0.00       0        0.0          28.0
+    burst           0     0        0        0.00       0        0.0          28.0
+
+
+  """
+
+test "compare shows one named scenario, and recommends the governor that suits it" with scenarios {
+  with_study(four_scenarios(), () => {
+    stdout = camera_tables + """
+      Overall (camera), with a case limit of 39 °C
+        governor  missed frames  share  charged Wh
+        steady              450  46.9%        0.00  safe
+        burst                 0   0.0%        0.00  safe
+
+      Recommended: burst
+
+      """
+    expect compare_with("--scenario camera") == CommandResult { stdout }
+  })
+}
+
+test "named scenarios come in the study's order, and a repeated name counts once" with scenarios {
+  with_study(four_scenarios(), () => {
+    stdout = game_tables + reading_tables + """
+      Overall (game, reading), with a case limit of 39 °C
+        governor  missed frames  share  charged Wh
+        steady            1,301  32.5%        0.29  safe
+        burst             1,902  47.5%        0.48  safe
+
+      Recommended: steady
+
+      """
+    expect compare_with("-s reading --scenario game -s reading") == CommandResult { stdout }
+  })
+}
+
+test "a tie in the named scenario goes to the first governor" with scenarios {
+  with_study(four_scenarios(), () => {
+    stdout = reading_tables + """
+      Overall (reading), with a case limit of 39 °C
+        governor  missed frames  share  charged Wh
+        steady                0   0.0%        0.20  safe
+        burst                 0   0.0%        0.20  safe
+
+      Recommended: steady
+
+      """
+    expect compare_with("-s reading") == CommandResult { stdout }
+  })
+}
+
+test "a named scenario with no frames has no share" with scenarios {
+  with_study(four_scenarios(), () => {
+    stdout = pocket_tables + """
+      Overall (pocket), with a case limit of 39 °C
+        governor  missed frames  share  charged Wh
+        steady                0      -        0.00  safe
+        burst                 0      -        0.00  safe
+
+      Recommended: steady
+
+      """
+    expect compare_with("-s pocket") == CommandResult { stdout }
+  })
+}
+
+test "a governor's failures are counted among the named scenarios' runs" with scenarios {
+  studied = four_scenarios().with_last_governor("flat-out", Governor {})
+  with_study(studied, () => {
+    stdout = """
+      game, open air
+        governor  on time  late  dropped  charged Wh  swings  ripple °C  peak case °C
+        steady      1,176   624        0        0.07       0        0.0          34.4
+        burst       1,018   434      348        0.17       3        3.9          36.5
+        flat-out    1,800     0        0        0.30       0        0.0          41.1  too hot
+
+      game, cover
+        governor  on time  late  dropped  charged Wh  swings  ripple °C  peak case °C
+        steady      1,123   677        0        0.02       0        0.0          36.5
+        burst         680   622      498        0.11       2        3.9          36.8
+        flat-out    1,800     0        0        0.30       0        0.0          48.3  too hot
+
+      Overall (game), with a case limit of 39 °C
+        governor  missed frames  share  charged Wh
+        steady            1,301  36.1%        0.10  safe
+        burst             1,902  52.8%        0.28  safe
+        flat-out              0   0.0%        0.60  fails 2 of 2 runs; too hot in game, cover
+
+      Recommended: steady
+
+      """
+    expect compare_with("-s game") == CommandResult { stdout }
+  })
+}
+
+test "with named scenarios and nothing to recommend, compare exits with 1" with scenarios {
+  governors =
+    json.decode_strict<Map<Text, Governor>>(`{"flat-out": {}, "capped": {"max_watts": 5}}`)
+  with_study(Study { ..four_scenarios(), governors }, () => {
+    stdout = """
+      game, open air
+        governor  on time  late  dropped  charged Wh  swings  ripple °C  peak case °C
+        flat-out    1,800     0        0        0.30       0        0.0          41.1  too hot
+        capped      1,800     0        0        0.10       0        0.0          37.9
+
+      game, cover
+        governor  on time  late  dropped  charged Wh  swings  ripple °C  peak case °C
+        flat-out    1,800     0        0        0.30       0        0.0          48.3  too hot
+        capped      1,800     0        0        0.10       0        0.0          43.6  too hot
+
+      camera, open air
+        governor  on time  late  dropped  charged Wh  swings  ripple °C  peak case °C
+        flat-out      480     0        0        0.00       0        0.0          33.5
+        capped        480     0        0        0.00       0        0.0          33.5
+
+      camera, cover
+        governor  on time  late  dropped  charged Wh  swings  ripple °C  peak case °C
+        flat-out      480     0        0        0.00       0        0.0          33.5
+        capped        480     0        0        0.00       0        0.0          33.5
+
+      Overall (game, camera), with a case limit of 39 °C
+        governor  missed frames  share  charged Wh
+        flat-out              0   0.0%        0.60  fails 2 of 4 runs; too hot in game, cover
+        capped                0   0.0%        0.20  fails 1 of 4 runs; too hot in game, cover
+
+      No governor can be recommended.
+
+      """
+    expect compare_with("-s camera -s game") == CommandResult { exit_code: 1, stdout }
+  })
+}
+
+test "naming every scenario is the same as naming none" with scenarios {
+  with_study(four_scenarios(), () => {
+    stdout = game_tables + camera_tables + reading_tables + pocket_tables + """
+      Overall, with a case limit of 39 °C
+        governor  missed frames  share  charged Wh
+        steady            1,751  35.3%        0.29  safe
+        burst             1,902  38.3%        0.48  safe
+
+      Recommended: steady
+
+      """
+    expect compare_with("-s pocket -s reading -s camera -s game") == CommandResult { stdout }
+    expect run_command("compare study.json") == CommandResult { stdout }
+  })
+}
+
+test "compare refuses a scenario that the study doesn't have, as timeline does" with scenarios {
+  with_study(four_scenarios(), () => {
+    refused = refusal(`there's no scenario named "Camera", only game, camera, reading, pocket`)
+    expect compare_with("-s game -s Camera") == refused
+    expect compare_with("-s Camera -s game -s nap") == refused
+    expect run_command("timeline study.json -s Camera") == refused
   })
 }

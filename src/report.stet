@@ -12,11 +12,12 @@ pub fn format(verdict: Verdict, limit_c: Celsius) -> Text {
   var text = ""
 
   // Every entry has the same trials, in the same order.
-  for i, trial in verdict.entries[0].trials {
-    text.add("{heading(trial)}\n{trial_table(verdict.entries, i, limit_c)}\n")
+  for i, trial in verdict.counted[0].trials {
+    text.add("{heading(trial)}\n{trial_table(verdict.counted, i, limit_c)}\n")
   }
 
-  text.add("Overall, with a case limit of {limit_c} °C\n{overall_table(verdict, limit_c)}\n")
+  text.add("{overall_title(verdict)}, with a case limit of {limit_c} °C\n")
+  text.add("{overall_table(verdict.counted, limit_c)}\n")
   text.add(match verdict.recommended {
     some(i) => "Recommended: {printf.replace_control_chars(verdict.entries[i].governor)}\n"
     none => "No governor can be recommended.\n"
@@ -52,9 +53,16 @@ fn trial_table(entries: [Entry], index: Size, limit_c: Celsius) -> Text {
   table_of(rows)
 }
 
-fn overall_table(verdict: Verdict, limit_c: Celsius) -> Text {
+fn overall_title(verdict: Verdict) -> Text {
+  counted = verdict.counted[0].trials
+  if counted.size == verdict.entries[0].trials.size { return "Overall" }
+  names = counted.filter(trial => trial.enclosure == :open_air).map(trial => trial.scenario)
+  "Overall ({printf.replace_control_chars(names.join(", "))})"
+}
+
+fn overall_table(entries: [Entry], limit_c: Celsius) -> Text {
   var rows: List<List<Text>> = [["governor", "missed frames", "share", "charged Wh"]]
-  for entry in verdict.entries {
+  for entry in entries {
     rows.push([entry.governor] + totals(entry) + [standing(entry, limit_c)])
   }
 

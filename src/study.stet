@@ -86,6 +86,13 @@ pub fn Study.scenario(self, name: Str) -> read Scenario {
   @scenarios.get(name) else fail not_listed("scenario", name, @scenarios.keys())
 }
 
+// Naming no scenario chooses them all.
+pub fn Study.choose_scenarios(self, names: [Text]) -> Set<Text> {
+  if names.is_empty() { return Set.of(@scenarios.keys()) }
+  for name in names { _ = @scenario(name) }  // This refuses a name that the study doesn't have.
+  Set.of(names)
+}
+
 fn not_listed(kind: Str, name: Str, names: [Text]) -> Invalid {
   Invalid { message: "there's no {kind} named {json.quote(name)}, only {names.join(", ")}" }
 }
