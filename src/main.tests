@@ -116,6 +116,9 @@ test "a name can't send control characters to the terminal" with scenarios {
     expect answered.exit_code == 0 and not answered.stdout.contains("\u{1b}")
     named = run_command("compare odd.json -s r\u{1b}t")
     expect named.stdout.contains("Overall (r") and not named.stdout.contains("\u{1b}")
+    write_file("odd.json", tiny_study_json().replace(`"hot"`, `"h\u001bt"`))
+    warned = run_command("compare odd.json -s rest")
+    expect warned.stdout.contains("t is ruled out") and not warned.stdout.contains("\u{1b}")
   })
 }
 
@@ -882,5 +885,52 @@ test "compare refuses a scenario that the study doesn't have, as timeline does" 
     expect compare_with("-s game -s Camera") == refused
     expect compare_with("-s Camera -s game -s nap") == refused
     expect run_command("timeline study.json -s Camera") == refused
+  })
+}
+
+// In the camera, "flat-out" ties with "burst". It's too hot in the game.
+fn with_flat_out(order: [Str], scene: fn()) {
+  studied = four_scenarios().with_last_governor("flat-out", Governor {})
+  governors = Map.of(order, name => (Text(name), copy studied.governor(name)))
+  with_study(Study { ..studied, governors }, scene)
+}
+
+const flat_out_ruled_out =
+  "Over all scenarios, flat-out is ruled out: fails 2 of 8 runs; too hot in game, cover\n"
+
+test "the best in the named scenario is ruled out if it's too hot in another" with scenarios {
+  with_flat_out(["steady", "flat-out"], () => {
+    answered = compare_with("-s camera")
+    overall = """
+      Overall (camera), with a case limit of 39 °C
+        governor  missed frames  share  charged Wh
+        steady              450  46.9%        0.00  safe
+        flat-out              0   0.0%        0.00  safe
+
+
+      """
+    expect answered.exit_code == 0
+    expect answered.stdout.ends_with("{overall}{flat_out_ruled_out}Recommended: steady\n")
+  })
+}
+
+test "if every governor is too hot in some other scenario, compare exits with 1" with scenarios {
+  with_flat_out(["flat-out"], () => {
+    answered = compare_with("-s camera")
+    expect answered.exit_code == 1
+    expect answered.stdout.ends_with("\n\n{flat_out_ruled_out}No governor can be recommended.\n")
+  })
+}
+
+test "a governor that would have won a tie is said to be ruled out" with scenarios {
+  with_flat_out(["flat-out", "burst"], () => {
+    expect compare_with("-s camera").stdout
+      .ends_with("\n\n{flat_out_ruled_out}Recommended: burst\n")
+  })
+}
+
+test "nothing is added about a governor that would have lost anyway" with scenarios {
+  with_flat_out(["burst", "flat-out"], () => {
+    expect compare_with("-s camera").stdout.ends_with("  safe\n\nRecommended: burst\n")
   })
 }

@@ -18,6 +18,11 @@ pub fn format(verdict: Verdict, limit_c: Celsius) -> Text {
 
   text.add("{overall_title(verdict)}, with a case limit of {limit_c} °C\n")
   text.add("{overall_table(verdict.counted, limit_c)}\n")
+  for entry in verdict.ruled_out(limit_c) {
+    name = printf.replace_control_chars(entry.governor)
+    text.add("Over all scenarios, {name} is ruled out: {standing(entry, limit_c)}\n")
+  }
+
   text.add(match verdict.recommended {
     some(i) => "Recommended: {printf.replace_control_chars(verdict.entries[i].governor)}\n"
     none => "No governor can be recommended.\n"

@@ -198,6 +198,22 @@ fn recommend(entries: [Entry], counted: [Entry], limit_c: Celsius) -> Size? {
   best
 }
 
+// The governors that would have been preferred, had they not failed in a scenario that wasn't
+// chosen.
+pub fn Verdict.ruled_out(self, limit_c: Celsius) -> List<Entry> {
+  var found = List<Entry>()
+  for i, entry in @counted {
+    if not entry.is_safe(limit_c) { continue }
+    if @recommended is some(best) and (@counted[best].rank(), best) <= (entry.rank(), i) {
+      continue
+    }
+
+    found.push(@entries[i])
+  }
+
+  found
+}
+
 pub fn Entry.beats(self, other: Entry) -> Bool { @rank() < other.rank() }
 
 fn Entry.rank(self) -> (Int, Int, Int) {

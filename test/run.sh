@@ -24,6 +24,12 @@ expect_exit 0 "$PROGRAM" compare "$example"
 expect_text out 'Recommended: smooth'
 expect_text out 'fails 1 of 6 runs; too hot in summer-match, cover'
 
+# The governor that's best at the game is too hot in another scenario.
+expect_exit 0 "$PROGRAM" compare "$example" --scenario game
+expect_text out 'Overall (game), with a case limit of 44 °C'
+expect_text out 'eager is ruled out: fails 1 of 6 runs; too hot in summer-match, cover'
+expect_text out 'Recommended: smooth'
+
 expect_exit 0 "$PROGRAM" timeline "$example" --scenario game --cover
 expect_text out 'game, cover: 1800 s'
 
