@@ -84,6 +84,13 @@ fn answer(command: Command) -> Answer {
 fn compare(studied: Study, options: CompareOptions) -> Answer {
   proved require wiring.is_sound(studied.handset)
 
+  // Whichever scenarios are named, the verdict that's reported is about the whole study.
+  claim before report.format(reported, _) {
+    any verdict.judge(tried, _) returned found {
+      identical(tried, studied) and identical(found, reported)
+    }
+  }
+
   judged = verdict.judge(studied, studied.choose_scenarios(options.scenarios))
   Answer {
     text: report.format(judged, studied.handset.case_limit_c),

@@ -88,6 +88,11 @@ pub fn Study.scenario(self, name: Str) -> read Scenario {
 
 // Naming no scenario chooses them all.
 pub fn Study.choose_scenarios(self, names: [Text]) -> Set<Text> {
+  claim succeeds == every name in names { @scenarios.has(name) }
+  claim if succeeds {
+    every name, _ in @scenarios { result.has(name) == (names.is_empty() or names.has(name)) }
+  }
+
   if names.is_empty() { return Set.of(@scenarios.keys()) }
   for name in names { _ = @scenario(name) }  // This refuses a name that the study doesn't have.
   Set.of(names)
