@@ -55,6 +55,17 @@ test "$code" -eq 2
 test ! -s out
 grep -q 'handset.stores.lid: no links' err
 
+# 10,000 of 20,000 scenarios are named.
+sed '/"game"/,$d' "$(dirname "$0")/tunable.json" > many.json
+awk 'BEGIN {
+  for (i = 1; i <= 20000; i++)
+    print "\"s" i "\": {\"air_c\": 25, \"phases\": [{\"seconds\": 1}]}" (i < 20000 ? "," : "}}")
+}' >> many.json
+"$PROGRAM" compare many.json $(awk 'BEGIN { for (i = 20000; i > 0; i -= 2) print "-s s" i }') > out
+test "$(grep -c '^s[0-9]*[02468], ' out)" -eq 20000
+test "$(grep -c '^s' out)" -eq 20000
+grep -q '^Overall (s2, s4, .*, s20000), ' out
+
 # As many combinations as tune takes, of which 1 + 2 + ... + 50 can't release.
 sed 's/"seconds": 60/"seconds": 5/' "$(dirname "$0")/tunable.json" > tunable.json
 "$PROGRAM" tune tunable.json -g burst \
