@@ -7,6 +7,7 @@ oscillation, in open air and inside a cover, and recommends a governor.
 Build it with `stet build`, which writes tmp/main.
 
     tmp/main compare examples/ember.json
+    tmp/main compare examples/ember.json --scenario game
     tmp/main timeline examples/ember.json --scenario game --cover
     tmp/main trace examples/ember.json --governor burst --scenario game > tmp/burst.csv
     tmp/main tune examples/ember.json --governor capped --vary max_watts=2.8:3.6:0.1
@@ -39,6 +40,30 @@ and 3 if output was lost or a study couldn't be saved.
   whatever smaller swings it had on the way.
 - A governor is **safe** if the case never passed its limit and the phone never shut down. The safe
   one with the fewest late and dropped frames is recommended.
+
+## Comparing in chosen scenarios
+`--scenario NAME`, or `-s NAME`, has `compare` print, total and rank by just that scenario. Give it
+once for each, in any order.
+
+    tmp/main compare examples/ember.json -s game
+
+prints the game's two tables, and then:
+
+    Overall (game), with a case limit of 44 °C
+      governor  missed frames  share  charged Wh
+      flat-out              0   0.0%        0.00  fails 2 of 2 runs; too hot in game, cover
+      burst           107,066  49.6%        0.00  safe
+      stepwise         23,898  11.1%        0.00  safe
+      capped           11,476   5.3%        0.00  safe
+      eager             4,917   2.3%        0.00  safe
+      smooth            9,027   4.2%        0.00  safe
+
+    Over all scenarios, eager is ruled out: fails 1 of 6 runs; too hot in summer-match, cover
+    Recommended: smooth
+
+The table's `safe` speaks only for the named scenarios. **To be recommended, a governor still has to
+be safe in all of the study's,** so they're all run, and naming a few saves no time. A line says why
+a governor is ruled out, if it would otherwise have been preferred.
 
 ## Tuning a governor
 `tune` tries a governor as given, and then with every combination of some values, up to 10,000. Each
@@ -126,11 +151,16 @@ A level that's just fast enough has no time to catch up on a backlog. So with no
 Proved, for every run that finishes:
 - **The case limit.** Under the recommended governor, no store of the case is above the limit, at
   the start or after any step of any scenario, in open air or in the cover. Nor does the phone shut
-  down. If any governor is safe, one is recommended, and no safe one missed fewer frames. The proof
-  takes the temperatures as the solver gives them, and stops before the verdict is printed. That
-  those temperatures are right, and how ties are broken, is only tested.
+  down. That holds whichever scenarios are named. If any governor is safe in every scenario, one is
+  recommended, and no such governor missed fewer frames in the chosen ones. The proof takes the
+  temperatures as the solver gives them, and stops before the verdict is printed. That those
+  temperatures are right, and how ties are broken, is only tested.
 - **Each result is its own.** Every governor has one for each scenario and enclosure, and it comes
   from the run that it's listed under.
+- **Chosen scenarios.** A list of names chooses just those scenarios, or all if it's empty, and is
+  refused exactly when the study lacks one. A governor is ranked by just its results in those, which
+  don't depend on the choice. Getting the names from the command line, printing the tables and the
+  heading, and who's said to be ruled out, is only tested.
 - **Peaks and shutdowns.** A run's peak is the highest temperature that any store of the case had.
   The run counts as shut down exactly when a step left any of the phone's stores at `shutdown_c` or
   above. That it then draws nothing and gives off no heat is only tested.
