@@ -148,46 +148,48 @@ A level that's just fast enough has no time to catch up on a backlog. So with no
 | `seed` = 1 | Chooses the jitter. |
 
 ## What's proved, and what's tested
-Proved, for every run that finishes:
-- **The case limit.** Under the recommended governor, no store of the case is above the limit, at
-  the start or after any step of any scenario, in open air or in the cover. Nor does the phone shut
-  down. That holds whichever scenarios are named. If any governor is safe in every scenario, one is
-  recommended, and no such governor missed fewer frames in the chosen ones. The proof takes the
-  temperatures as the solver gives them, and stops before the verdict is printed. That those
-  temperatures are right, and how ties are broken, is only tested.
-- **Each result is its own.** Every governor has one for each scenario and enclosure, and it comes
-  from the run that it's listed under.
-- **Chosen scenarios.** A list of names chooses just those scenarios, or all if it's empty, and is
-  refused exactly when the study lacks one. A governor is ranked by just its results in those, which
-  don't depend on the choice. Getting the names from the command line, printing the tables and the
-  heading, and who's said to be ruled out, is only tested.
+The proofs cover every run that finishes, from its start to the end of its last phase. They take the
+temperatures as the solver gives them. That those are right is only tested, and so are reading the
+command line, breaking ties, the exit code and printing, apart from the full bar.
+
+Proved:
+- **The case limit.** Under the recommended governor, no store of the case goes above the limit, and
+  the phone doesn't shut down. That holds at every step of every scenario, in open air and in the
+  cover, whichever scenarios are named.
+- **The best safe governor wins.** If any governor is safe in every scenario, one is recommended. No
+  other that's safe in all of them missed fewer frames in the chosen scenarios.
+- **Each result is its own.** Every governor has a result for each scenario, in open air and in the
+  cover, and it comes from that very run.
+- **Chosen scenarios.** Naming scenarios chooses just those, and naming none chooses all. The names
+  are refused exactly when the study lacks one. Choosing changes no run's results. It's only tested
+  that `compare` ranks by the names that you typed, and whom it says is ruled out.
 - **Peaks and shutdowns.** A run's peak is the highest temperature that any store of the case had.
   The run counts as shut down exactly when a step left any of the phone's stores at `shutdown_c` or
   above. That it then draws nothing and gives off no heat is only tested.
 - **Time.** Heat moves for exactly 100 steps for each second of the scenario, at any frame rate.
 - **Frames.** A run's on time, late and dropped frames add up to exactly the frames in its scenario.
-  Within a step of heat in its own phase, a frame with none behind it gets exactly the processors'
-  speed, and is shown as soon as that's enough. Deadlines are only tested, and so is whether a frame
-  ends up on time, late or dropped.
-- **Levels.** In each step, every part is at one of its listed levels, and their listed watts fit
-  the allowance and `max_watts`, unless all are at their lowest. Frames are drawn, and the battery
-  is charged, at just those levels' speeds. Dividing an allowance holds no part below its request
-  if its next level would fit. Working out the allowance and the requests is only tested.
+  Which of the three a frame is counted as is only tested. One piece of that is proved: given some
+  time, a frame with none waiting behind it gets exactly the work that the processors' speeds allow,
+  unless the frame rate has changed. That a run gives it the right time and work is only tested.
+- **Levels.** In each step, every part runs at the speed of one of its listed levels. Those levels'
+  `watts` fit the allowance and `max_watts`, unless all are at their lowest. Leakage and background
+  heat come on top. When an allowance is divided, no part is held below the level that it asked for
+  if its next level would fit. Working out the allowance, and what each part asks for, is only
+  tested.
 - **Wiring.** No command runs a phone that has a link from a store to itself, a part that's joined
   to no store of the case, or a store of the case that's joined to no part. The check of the links
-  refuses no other phone. What its message names, and that heat really gets through just where
-  stores are joined, is only tested.
+  refuses no other phone. That heat really gets through just where stores are joined is only tested.
 - **The full bar.** A column's `on time` bar is `█` exactly when it has frames, and at most one in
-  a hundred was late or dropped. Which frames a column has, and every other bar, is only tested.
-- **Tuning.** The winner passes, so under it no store of the case is ever above the limit or inside
-  the margin. If any try passes there's a winner, and none that passes missed fewer frames. Each try
-  has the results of its own governor's runs, just as `compare` gets them. It's only tested that
-  this governor has the values in its row, which combinations are tried or skipped, how C and WH
-  become a highest peak and a count of mWh, and how ties are broken.
-- **Saving.** Only `tune` writes a file, and only with a winner that passes. It writes JSON for the
-  study that it ran, with the winner last, and the handset, the scenarios and each governor of
-  another name unchanged. It's only tested that `compare` accepts that file and gives the same
-  results, and that a failed save leaves the old file.
+  a hundred was late or dropped. Which frames a column has is only tested.
+- **Tuning.** The winner passes, so in none of its runs is the case above the limit or inside the
+  margin. If any try passes there's a winner, and none that passes missed fewer frames. Each try has
+  the results that `compare` would give its governor. It's only tested that this governor has the
+  values in its row, that the right combinations are tried, and that the margin and the minimum
+  charge are the ones that you typed.
+- **Saving.** Only `tune` writes a file, and only with a winner that passes. The file is the study
+  that it ran, with the winner last. Nothing else changes, except that a governor with the winner's
+  name is replaced. It's only tested that this name is `NAME-tuned`, that `compare` accepts the file
+  and gives the same results, and that a failed save leaves the old file.
 
 Only tested:
 - **Whole runs,** against a plain model in src/model.tests, on made-up phones with four stores and
@@ -198,6 +200,6 @@ Only tested:
   follows the textbook curves. A steadily heated case doesn't pass the temperature it settles at.
 - **That a steady load never misses a frame** if the levels can carry it and it doesn't begin behind
   a backlog, with loads that are within a cycle of that limit.
-- The order of sharing, the count of swings, jitter, and all reading and printing.
+- The order of sharing, the count of swings, jitter, and reading a study.
 
 Checked at run time: a study's ranges, names and wiring, when it's read.
