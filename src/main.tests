@@ -337,6 +337,26 @@ test "the example is refused without the link to its screen" with scenarios {
   )
 }
 
+test "every command refuses a panel on a store that has no air" with scenarios {
+  panel = `"chip": {"joules_per_c": 1, "contact_watts_per_c": 0.5, "air_watts_per_c": 0.25}`
+
+  // A study that `tune` saved has the 0 spelled out.
+  air = each("", `, "air_watts_per_c": 0`, `, "air_watts_per_c": -0.0`)
+  expect_every_command_refuses(
+    tunable_json
+      .replace(`"chip": {"joules_per_c": 0.5`, `"chip": {"joules_per_c": 0.5` + air)
+      .replace(`"air_watts_per_c": 0.25}}`, `"air_watts_per_c": 0.25}, ` + panel + "}"),
+    "handset.cover.chip: lies on a store whose air_watts_per_c is 0",
+  )
+}
+
+test "the example is refused with a panel on its battery" with scenarios {
+  expect_every_command_refuses(
+    example_json.replace(`"back": {"joules_per_c": 20`, `"battery": {"joules_per_c": 20`),
+    "handset.cover.battery: lies on a store whose air_watts_per_c is 0",
+  )
+}
+
 test "a link of 0, links that are written backward and a lone store are accepted" with scenarios {
   with_tool(() => {
     links = [("back", "board", 0.5), ("chip", "back", 0.0), ("board", "chip", 0.4)]
