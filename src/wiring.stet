@@ -40,12 +40,20 @@ spec fn part_stores(handset: Handset) -> [Text] {
   [handset.computing.store, handset.graphics.store, handset.charging.store]
 }
 
-// No link runs from a store to itself, every part is joined to the case, and every store of the
-// case is joined to a part.
+// The cover only lies where the bare phone meets the air.
+spec fn is_cover_outside(handset: Handset) -> Bool {
+  every name, _ in handset.cover {
+    handset.stores.get(name) is some(store) and store.air_watts_per_c > 0.0
+  }
+}
+
+// No link runs from a store to itself, every part is joined to the case, every store of the case is
+// joined to a part, and the cover is on the outside.
 pub spec fn is_sound(handset: Handset) -> Bool {
   (every link in handset.links { link.from != link.to })
     and (every store in part_stores(handset) { is_joined(handset.links, case_of(handset), store) })
-    and every store in case_of(handset) { is_joined(handset.links, part_stores(handset), store) }
+    and (every store in case_of(handset) { is_joined(handset.links, part_stores(handset), store) })
+    and is_cover_outside(handset)
 }
 
 pub fn check(handset: Handset) {
