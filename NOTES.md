@@ -30,6 +30,7 @@
     gets the results it had.
 13. A scenario's two tables are the same, whichever other scenarios are named with it.
 14. `compare` prints the same with every scenario named as with none.
+15. No study gets results if a panel covers a store that has no air.
 
 ## Other rules
 - A run ends with its last phase. Whoever wants later heat counted adds a rest.

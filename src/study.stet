@@ -44,6 +44,7 @@ fn describe(slip: Slip) -> Text {
     :self_link(i) => "handset.links[{i}]: runs from a store to itself"
     :cut_off_part(role) => "handset.{role.name}: no links above 0 W/°C join its store to the case"
     :cut_off_case(name) => "handset.stores.{name}: no links above 0 W/°C join it to a part's store"
+    :inner_panel(name) => "handset.cover.{name}: lies on a store whose air_watts_per_c is 0"
   }
 }
 

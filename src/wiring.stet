@@ -1,4 +1,4 @@
-// Finds the slips in a handset's links that would silently change its results.
+// Finds the slips in a handset's links and cover that would silently change its results.
 part proofs/wiring
 
 import graph
@@ -8,6 +8,7 @@ pub type Slip =
   | self_link(Size)
   | cut_off_part(Role)  // Its store is joined to no store of the case.
   | cut_off_case(Text)  // This store is joined to no part's store.
+  | inner_panel(Text)   // This store has a panel, and no air to be shut off from.
 
 spec fn touches(links: [Link], one: Str, other: Str) -> Bool {
   any link in links {
@@ -72,6 +73,10 @@ pub fn check(handset: Handset) {
   joined_to_parts = joined_to(Role.all.map(role => handset.part(role).store), handset.links)
   for name in case_stores {
     if not joined_to_parts.has(name) { fail Slip.cut_off_case(name) }
+  }
+
+  for name, _ in handset.cover {
+    if handset.stores[name].air_watts_per_c == 0.0 { fail Slip.inner_panel(name) }
   }
 }
 

@@ -23,6 +23,19 @@ test "the air and the cover join nothing" {
   expect check(handset) fails :cut_off_part(:computing)
 }
 
+test "the faintest air is enough for a panel, on a store that isn't of the case" {
+  var handset = tiny_handset()
+  handset.cover["chip"] = handset.cover["back"]
+  handset.stores["chip"].air_watts_per_c = 1e-300
+  check(handset)
+}
+
+test "a store of the case needs air to have a panel, too" {
+  var handset = tiny_handset()
+  handset.stores["back"].air_watts_per_c = 0.0
+  expect check(handset) fails :inner_panel("back")
+}
+
 test "the faintest link joins, and one of 0 doesn't" {
   var handset = tiny_handset()
   handset.links = [link("chip", "back", 1e-300)]
