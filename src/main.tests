@@ -357,6 +357,36 @@ test "the example is refused with a panel on its battery" with scenarios {
   )
 }
 
+test "every command refuses the way back of a link that's there" with scenarios {
+  expect_every_command_refuses(
+    wired_study([("chip", "back", 0.5), ("back", "chip", 0.5)]),
+    "handset.links[1]: an earlier link runs between the same two stores",
+  )
+}
+
+test "every command refuses a second link, even if the first is of 0" with scenarios {
+  expect_every_command_refuses(
+    wired_study(
+      [
+        ("chip", "back", 0.0),
+        ("chip", "board", 0.5),
+        ("board", "back", 0.5),
+        ("chip", "back", 0.2),
+      ],
+      more_stores: [`"board": {"joules_per_c": 1}`],
+    ),
+    "handset.links[3]: an earlier link runs between the same two stores",
+  )
+}
+
+test "the example is refused with a link listed both ways" with scenarios {
+  last = `{"from": "battery", "to": "back", "watts_per_c": 0.4}`
+  expect_every_command_refuses(
+    example_json.replace(last, last + `, {"from": "frame", "to": "board", "watts_per_c": 0.5}`),
+    "handset.links[8]: an earlier link runs between the same two stores",
+  )
+}
+
 test "a link of 0, links that are written backward and a lone store are accepted" with scenarios {
   with_tool(() => {
     links = [("back", "board", 0.5), ("chip", "back", 0.0), ("board", "chip", 0.4)]
