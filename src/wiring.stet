@@ -10,11 +10,12 @@ pub type Slip =
   | cut_off_case(Text)  // This store is joined to no part's store.
   | inner_panel(Text)   // This store has a panel, and no air to be shut off from.
 
+spec fn runs_between(link: Link, one: Str, other: Str) -> Bool {
+  (link.from == one and link.to == other) or (link.from == other and link.to == one)
+}
+
 spec fn touches(links: [Link], one: Str, other: Str) -> Bool {
-  any link in links {
-    link.watts_per_c > 0.0
-      and ((link.from == one and link.to == other) or (link.from == other and link.to == one))
-  }
+  any link in links { link.watts_per_c > 0.0 and runs_between(link, one, other) }
 }
 
 // Each store touches the next, by a link above 0 W/°C. One store is a chain by itself.
@@ -41,6 +42,13 @@ spec fn part_stores(handset: Handset) -> [Text] {
   [handset.computing.store, handset.graphics.store, handset.charging.store]
 }
 
+// No two links run between the same two stores, whatever they conduct.
+spec fn is_linked_once(links: [Link]) -> Bool {
+  every later, link in links {
+    every earlier in 0..later { not runs_between(links[earlier], link.from, link.to) }
+  }
+}
+
 // The cover only lies where the bare phone meets the air.
 spec fn is_cover_outside(handset: Handset) -> Bool {
   every name, _ in handset.cover {
@@ -49,11 +57,12 @@ spec fn is_cover_outside(handset: Handset) -> Bool {
 }
 
 // No link runs from a store to itself, every part is joined to the case, every store of the case is
-// joined to a part, and the cover is on the outside.
+// joined to a part, no stores are linked twice, and the cover is on the outside.
 pub spec fn is_sound(handset: Handset) -> Bool {
   (every link in handset.links { link.from != link.to })
     and (every store in part_stores(handset) { is_joined(handset.links, case_of(handset), store) })
     and (every store in case_of(handset) { is_joined(handset.links, part_stores(handset), store) })
+    and is_linked_once(handset.links)
     and is_cover_outside(handset)
 }
 
