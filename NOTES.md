@@ -30,7 +30,7 @@
     gets the results it had.
 13. A scenario's two tables are the same, whichever other scenarios are named with it.
 14. `compare` prints the same with every scenario named as with none.
-15. No study gets results if a panel covers a store that has no air.
+15. No study gets results if two stores are linked twice, or a panel covers a store that has no air.
 
 ## Other rules
 - A run ends with its last phase. Whoever wants later heat counted adds a rest.
@@ -65,8 +65,8 @@
 - A study with an unknown field, a repeated name or a number out of range is refused. The ranges are
   far beyond any phone, and keep the arithmetic finite: up to 1,000 W, 1,000 fps and 1,000,000 s a
   phase, for example. The message gives the range.
-- A link from a store to itself is refused, whatever its `watts_per_c`. Of several mistakes in a
-  study, just one is named.
+- A link from a store to itself is refused, whatever its `watts_per_c`. Of two links between the
+  same stores, the later is named. Of several mistakes in a study, just one is named.
 - Only the links decide whether a part can warm a store of the case. So a piece of the case whose
   only part is a charger of 0 W is accepted, as is one behind a link of 1e-300 W/°C.
 - A plain decimal is digits, perhaps with a `-` before them and a point between them. It may have

@@ -119,12 +119,14 @@ Two stores are **joined** if they're the same store, or if a chain of links, eac
 between them. A link works both ways. The air and the cover join nothing. Every command refuses a
 study, and names the link, the part or the store, if:
 - a link runs from a store to itself, whatever its `watts_per_c`
+- two links run between the same two stores, in either direction, whatever their `watts_per_c`
 - a part's store is joined to no store of the case, even if the part gives off no heat
 - a store of the case is joined to no part's store
 - a panel lies on a store whose `air_watts_per_c` is 0 or left out
 
-A link of 0 W/°C is accepted. So is a lone store that holds no part and isn't of the case, a phone
-in two pieces that each have a part and a case, and a panel that cools better than the air did.
+A link of 0 W/°C is accepted. So is a ring of three or more stores, a lone store that holds no part
+and isn't of the case, a phone in two pieces that each have a part and a case, and a panel that
+cools better than the air did.
 
 | Governor | |
 |-|-|

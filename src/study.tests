@@ -3,8 +3,10 @@ import ./fixtures { tiny_json, tiny_study_json }
 import ./handset { Link }
 import ./setups { Setup }
 
+// The study has a lone store, "spare", for an extra link to run to.
 fn complaint(sound: Str, unsound: Str) -> Text {
-  _ = parse(tiny_study_json().replace(sound, unsound)) catch e { return e.message }
+  study_json = tiny_study_json().replace(`"stores": {`, `"stores": {"spare": {"joules_per_c": 9},`)
+  _ = parse(study_json.replace(sound, unsound)) catch e { return e.message }
   "it was accepted"
 }
 
@@ -88,7 +90,7 @@ test "each end of a range is accepted, and the number beyond it is refused" {
     (`"joules_per_c": 2`, `"joules_per_c": N`, ["0.0009", "0.001", "100000", "100001"]),
     (
       `"links": [`,
-      `"links": [{"from": "chip", "to": "back", "watts_per_c": N}, `,
+      `"links": [{"from": "chip", "to": "spare", "watts_per_c": N}, `,
       ["-0.1", "0", "1000", "1000.1"],
     ),
     (`"watts_per_c": 1}`, `"watts_per_c": N}`, ["-0.1", "0", "1000", "1000.1"]),

@@ -6,6 +6,7 @@ import ./handset { Handset, Link, Role }
 
 pub type Slip =
   | self_link(Size)
+  | second_link(Size)   // An earlier link runs between the same two stores.
   | cut_off_part(Role)  // Its store is joined to no store of the case.
   | cut_off_case(Text)  // This store is joined to no part's store.
   | inner_panel(Text)   // This store has a panel, and no air to be shut off from.
@@ -86,6 +87,24 @@ pub fn check(handset: Handset) {
 
   for name, _ in handset.cover {
     if handset.stores[name].air_watts_per_c == 0.0 { fail Slip.inner_panel(name) }
+  }
+
+  check_linked_once(handset.links)
+}
+
+fn check_linked_once(links: [Link]) {
+  claim succeeds == is_linked_once(links)
+
+  var linked = Set<(Text, Text)>()
+  for at, link in links {
+    invariant is_linked_once(links[..at])
+    invariant every one: Text, other: Text {
+      linked.has((one, other)) == any earlier in links[..at] { runs_between(earlier, one, other) }
+    }
+
+    if linked.has((link.from, link.to)) { fail Slip.second_link(at) }
+    linked.add((link.from, link.to))
+    linked.add((link.to, link.from))
   }
 }
 

@@ -44,6 +44,17 @@ test "the faintest link joins, and one of 0 doesn't" {
   expect check(handset) fails :cut_off_part(:computing)
 }
 
+test "a ring is accepted, and any of its links again is refused, either way and whatever it conducts" {
+  var handset = tiny_handset()
+  handset.stores["board"] = Store { joules_per_c: 1.0 }
+  handset.links.append([link("back", "board"), link("board", "chip", 0.0)])
+  check(handset)
+  Link { from, to, .. } = copy handset.links[each(0..3)]
+  watts_per_c = each(0.0, 0.5)
+  handset.links.push(each(link(from, to, watts_per_c), link(to, from, watts_per_c)))
+  expect check(handset) fails :second_link(3)
+}
+
 test "a long chain joins in whatever order it's listed, and any gap in it is found" {
   names = ["chip"] + List.filled_by(40, i => "s{i}") + ["back"]
   var handset = tiny_handset()
@@ -58,11 +69,12 @@ test "a long chain joins in whatever order it's listed, and any gap in it is fou
   expect check(handset) fails :cut_off_part(:computing)
 }
 
-// A made-up phone with four stores and no link from a store to itself. About a quarter of its links
-// conduct nothing.
+// A made-up phone with four stores, and no link that's repeated or runs from a store to itself.
+// About a quarter of its links conduct nothing.
 fn made_up_handset(seed: u64) -> Handset {
   var handset = Setup(seed).handset
-  handset.links.retain(link => link.from != link.to)
+  var pairs = Set<List<Text>>()
+  handset.links.retain(link => link.from != link.to and pairs.add([link.from, link.to].sorted()))
   for edit link in handset.links {
     if link.watts_per_c < 0.25 { link.watts_per_c = 0.0 }
   }
