@@ -387,6 +387,30 @@ test "the example is refused with a link listed both ways" with scenarios {
   )
 }
 
+test "every command refuses background heat that only a link of 0 ties to the case" with scenarios {
+  expect_every_command_refuses(
+    wired_study(
+      [("chip", "back", 0.5), ("backlight", "glass", 0.5), ("glass", "back", 0.0)],
+      more_stores: [
+        `"backlight": {"joules_per_c": 1, "air_watts_per_c": 0.05, "background_watts": 0.3}`,
+        `"glass": {"joules_per_c": 1}`,
+      ],
+    ),
+    "handset.stores.backlight: no links above 0 W/°C join its background heat to the case",
+  )
+}
+
+test "the example is refused with a backlight that isn't linked" with scenarios {
+  expect_every_command_refuses(
+    example_json.replace(
+      `"screen": {"joules_per_c": 22, "air_watts_per_c": 0.13, "background_watts": 0.55,`,
+      `"backlight": {"joules_per_c": 1, "air_watts_per_c": 0.01, "background_watts": 0.55},`
+        + `"screen": {"joules_per_c": 21, "air_watts_per_c": 0.12,`,
+    ),
+    "handset.stores.backlight: no links above 0 W/°C join its background heat to the case",
+  )
+}
+
 test "a link of 0, links that are written backward and a lone store are accepted" with scenarios {
   with_tool(() => {
     links = [("back", "board", 0.5), ("chip", "back", 0.0), ("board", "chip", 0.4)]
