@@ -43,6 +43,14 @@ spec fn part_stores(handset: Handset) -> [Text] {
   [handset.computing.store, handset.graphics.store, handset.charging.store]
 }
 
+// A phone has no other source of heat than its parts and its stores' background heat.
+spec fn does_all_heat_reach_case(handset: Handset) -> Bool {
+  (every store in part_stores(handset) { is_joined(handset.links, case_of(handset), store) })
+    and every name, store in handset.stores {
+      if store.background_watts > 0 { is_joined(handset.links, case_of(handset), name) }
+    }
+}
+
 // No two links run between the same two stores, whatever they conduct.
 spec fn is_linked_once(links: [Link]) -> Bool {
   every later, link in links {
@@ -57,11 +65,11 @@ spec fn is_cover_outside(handset: Handset) -> Bool {
   }
 }
 
-// No link runs from a store to itself, every part is joined to the case, every store of the case is
+// No link runs from a store to itself, all heat can reach the case, every store of the case is
 // joined to a part, no stores are linked twice, and the cover is on the outside.
 pub spec fn is_sound(handset: Handset) -> Bool {
   (every link in handset.links { link.from != link.to })
-    and (every store in part_stores(handset) { is_joined(handset.links, case_of(handset), store) })
+    and does_all_heat_reach_case(handset)
     and (every store in case_of(handset) { is_joined(handset.links, part_stores(handset), store) })
     and is_linked_once(handset.links)
     and is_cover_outside(handset)
