@@ -20,8 +20,9 @@
    its sensor's delay.
 7. A steady load that the levels in use can carry never misses a frame, unless it begins behind a
    backlog. A level that's just fast enough needn't catch up on one.
-8. No study gets results unless every part's heat can reach the case, and every store of the case
-   can be warmed by some part. Only links above 0 W/°C count, and not the air or the cover.
+8. No study gets results unless every part's heat and all background heat can reach the case, and
+   every store of the case can be warmed by some part. Only links above 0 W/°C count, and not the
+   air or the cover.
 9. A full bar of on-time frames never hides more than one missed frame in a hundred.
 10. `tune` never recommends or saves a try that doesn't pass, and no try that passes misses fewer
     frames than the winner.
@@ -68,7 +69,8 @@
 - A link from a store to itself is refused, whatever its `watts_per_c`. Of two links between the
   same stores, the later is named. Of several mistakes in a study, just one is named.
 - Only the links decide whether a part can warm a store of the case. So a piece of the case whose
-  only part is a charger of 0 W is accepted, as is one behind a link of 1e-300 W/°C.
+  only part is a charger of 0 W is accepted, as is one behind a link of 1e-300 W/°C. Such a link
+  joins background heat to the case, too.
 - A plain decimal is digits, perhaps with a `-` before them and a point between them. It may have
   any number of them. So `.5`, `5.`, `+5` and `1e3` are refused, in VALUES, C and WH alike.
 - `tune` goes by a number's value and not its spelling, so `period_ms=100.0` is 100, and `-0` is 0.

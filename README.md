@@ -121,12 +121,13 @@ study, and names the link, the part or the store, if:
 - a link runs from a store to itself, whatever its `watts_per_c`
 - two links run between the same two stores, in either direction, whatever their `watts_per_c`
 - a part's store is joined to no store of the case, even if the part gives off no heat
+- a store whose `background_watts` is above 0 is joined to no store of the case
 - a store of the case is joined to no part's store
 - a panel lies on a store whose `air_watts_per_c` is 0 or left out
 
-A link of 0 W/°C is accepted. So is a ring of three or more stores, a lone store that holds no part
-and isn't of the case, a phone in two pieces that each have a part and a case, and a panel that
-cools better than the air did.
+A link of 0 W/°C is accepted. So is a ring of three or more stores, a lone store with no heat, part
+or case, a phone in two pieces that each have a part and a case, and a panel that cools better than
+the air did.
 
 | Governor | |
 |-|-|
@@ -179,9 +180,11 @@ Proved:
   heat come on top. When an allowance is divided, no part is held below the level that it asked for
   if its next level would fit. Working out the allowance, and what each part asks for, is only
   tested.
-- **Wiring.** No command runs a phone that has a link from a store to itself, a part that's joined
-  to no store of the case, or a store of the case that's joined to no part. The check of the links
-  refuses no other phone. That heat really gets through just where stores are joined is only tested.
+- **Wiring.** No command runs a phone that has a link from a store to itself, two links between the
+  same stores, a part or background heat that's joined to no store of the case, a store of the case
+  that's joined to no part, or a panel on a store with no air. The check of the links and the cover
+  refuses no other phone. It's only tested that the message names the right link or store, and that
+  heat really gets through just where stores are joined.
 - **The full bar.** A column's `on time` bar is `█` exactly when it has frames, and at most one in
   a hundred was late or dropped. Which frames a column has is only tested.
 - **Tuning.** The winner passes, so in none of its runs is the case above the limit or inside the

@@ -436,6 +436,51 @@ test "a phone in two pieces that each have a part and a case is accepted" with s
   })
 }
 
+test "a ring, joined background heat, a lone store and a panel that cools are accepted"
+    with scenarios {
+  with_tool(() => {
+    stores = `
+      "backlight": {"joules_per_c": 1, "background_watts": 0.3},
+      "rim": {"joules_per_c": 1, "air_watts_per_c": 0.001},
+      "stand": {"joules_per_c": 1, "background_watts": 0},
+      `
+    links = `
+      {"from": "backlight", "to": "rim", "watts_per_c": 0.5},
+      {"from": "chip", "to": "rim", "watts_per_c": 0.2},
+      {"from": "back", "to": "rim", "watts_per_c": 0.3},
+      `
+    panel = `"rim": {"joules_per_c": 1, "contact_watts_per_c": 0.5, "air_watts_per_c": 0.25},`
+    write_file(
+      "study.json",
+      tunable_json
+        .replace(`"stores": {`, `"stores": {` + stores)
+        .replace(`"links": [`, `"links": [` + links)
+        .replace(`"cover": {`, `"cover": {` + panel),
+    )
+
+    stdout = """
+      game, open air
+        governor  on time  late  dropped  charged Wh  swings  ripple °C  peak case °C
+        steady      1,228   572        0        0.06       0        0.0          35.1
+        burst       1,038   425      337        0.17       2        3.5          36.4
+
+      game, cover
+        governor  on time  late  dropped  charged Wh  swings  ripple °C  peak case °C
+        steady      1,382   418        0        0.03       0        0.0          33.0
+        burst       1,363   245      192        0.23       2        3.4          36.2
+
+      Overall, with a case limit of 39 °C
+        governor  missed frames  share  charged Wh
+        steady              990  27.5%        0.09  safe
+        burst             1,199  33.3%        0.40  safe
+
+      Recommended: steady
+
+      """
+    expect run_command("compare study.json") == CommandResult { stdout }
+  })
+}
+
 // A phase in which one frame in every `cycle` takes 1.1 of its interval, and the rest take 0.2.
 fn stutter(seconds: Int, fps: Int, cycle: Int) -> Text {
   (heavy, light, graphics) = (1100.0 / F64(fps), 200.0 / F64(fps), 100.0 / F64(fps))

@@ -45,6 +45,8 @@ fn describe(slip: Slip) -> Text {
     :second_link(i) => "handset.links[{i}]: an earlier link runs between the same two stores"
     :cut_off_part(role) => "handset.{role.name}: no links above 0 W/°C join its store to the case"
     :cut_off_case(name) => "handset.stores.{name}: no links above 0 W/°C join it to a part's store"
+    :cut_off_heat(name) =>
+      "handset.stores.{name}: no links above 0 W/°C join its background heat to the case"
     :inner_panel(name) => "handset.cover.{name}: lies on a store whose air_watts_per_c is 0"
   }
 }

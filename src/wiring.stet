@@ -9,6 +9,7 @@ pub type Slip =
   | second_link(Size)   // An earlier link runs between the same two stores.
   | cut_off_part(Role)  // Its store is joined to no store of the case.
   | cut_off_case(Text)  // This store is joined to no part's store.
+  | cut_off_heat(Text)  // This store has background heat, and is joined to no store of the case.
   | inner_panel(Text)   // This store has a panel, and no air to be shut off from.
 
 spec fn runs_between(link: Link, one: Str, other: Str) -> Bool {
@@ -51,6 +52,10 @@ spec fn does_all_heat_reach_case(handset: Handset) -> Bool {
     }
 }
 
+spec fn do_parts_reach_all_of_case(handset: Handset) -> Bool {
+  every store in case_of(handset) { is_joined(handset.links, part_stores(handset), store) }
+}
+
 // No two links run between the same two stores, whatever they conduct.
 spec fn is_linked_once(links: [Link]) -> Bool {
   every later, link in links {
@@ -70,7 +75,7 @@ spec fn is_cover_outside(handset: Handset) -> Bool {
 pub spec fn is_sound(handset: Handset) -> Bool {
   (every link in handset.links { link.from != link.to })
     and does_all_heat_reach_case(handset)
-    and (every store in case_of(handset) { is_joined(handset.links, part_stores(handset), store) })
+    and do_parts_reach_all_of_case(handset)
     and is_linked_once(handset.links)
     and is_cover_outside(handset)
 }
@@ -81,6 +86,16 @@ pub fn check(handset: Handset) {
   for i, link in handset.links {
     if link.from == link.to { fail Slip.self_link(i) }
   }
+
+  check_joined(handset)
+  check_linked_once(handset.links)
+  for name, _ in handset.cover {
+    if handset.stores[name].air_watts_per_c == 0.0 { fail Slip.inner_panel(name) }
+  }
+}
+
+fn check_joined(handset: Handset) {
+  claim succeeds == (does_all_heat_reach_case(handset) and do_parts_reach_all_of_case(handset))
 
   case_stores = handset.stores.keys().filter(name => handset.stores[name].is_case)
   joined_to_case = joined_to(case_stores, handset.links)
@@ -93,11 +108,9 @@ pub fn check(handset: Handset) {
     if not joined_to_parts.has(name) { fail Slip.cut_off_case(name) }
   }
 
-  for name, _ in handset.cover {
-    if handset.stores[name].air_watts_per_c == 0.0 { fail Slip.inner_panel(name) }
+  for name, store in handset.stores {
+    if store.background_watts > 0 and not joined_to_case.has(name) { fail Slip.cut_off_heat(name) }
   }
-
-  check_linked_once(handset.links)
 }
 
 fn check_linked_once(links: [Link]) {

@@ -15,6 +15,14 @@ test "a part that gives off no heat still has to be joined to the case" {
   check(handset)
 }
 
+test "a lone store is accepted until it has the least background heat" {
+  var handset = tiny_handset()
+  handset.stores["lamp"] = Store { joules_per_c: 1.0, air_watts_per_c: 1.0 }
+  check(handset)
+  handset.stores["lamp"].background_watts = 0.001
+  expect check(handset) fails :cut_off_heat("lamp")
+}
+
 test "the air and the cover join nothing" {
   var handset = tiny_handset()
   handset.links = []
@@ -70,13 +78,17 @@ test "a long chain joins in whatever order it's listed, and any gap in it is fou
 }
 
 // A made-up phone with four stores, and no link that's repeated or runs from a store to itself.
-// About a quarter of its links conduct nothing.
+// About a quarter of its links conduct nothing, and half of its stores have no background heat.
 fn made_up_handset(seed: u64) -> Handset {
   var handset = Setup(seed).handset
   var pairs = Set<List<Text>>()
   handset.links.retain(link => link.from != link.to and pairs.add([link.from, link.to].sorted()))
   for edit link in handset.links {
     if link.watts_per_c < 0.25 { link.watts_per_c = 0.0 }
+  }
+
+  for _, edit store in handset.stores {
+    if store.background_watts < 0.15 { store.background_watts = 0 }
   }
 
   handset
@@ -94,7 +106,7 @@ fn warms(handset: Handset, enclosure: Enclosure, source: Str, target: Str) -> Bo
   heated.celsius(probed.store_index(target)) > 0.0
 }
 
-// Every cut-off part and store of the case, going by where heat really gets to and not by links.
+// Everything that's cut off, going by where heat really gets to and not by links.
 fn slips_by_heat(handset: Handset, enclosure: Enclosure) -> List<Slip> {
   case = handset.stores.filter_map((name, store) => if store.is_case { name } else { none })
   var slips = List<Slip>()
@@ -107,6 +119,13 @@ fn slips_by_heat(handset: Handset, enclosure: Enclosure) -> List<Slip> {
   for name in case {
     if not Role.all.any(role => warms(handset, enclosure, handset.part(role).store, name)) {
       slips.push(:cut_off_case(name))
+    }
+  }
+
+  for source, store in handset.stores {
+    if store.background_watts > 0
+        and not case.any(name => warms(handset, enclosure, source, name)) {
+      slips.push(:cut_off_heat(source))
     }
   }
 
@@ -131,6 +150,7 @@ test "the first made-up phones are refused just where heat can't get through" {
   expect handsets.count(handset => slip_in(handset) is none) >= 20
   expect handsets.count(handset => slip_in(handset) is some(:cut_off_part(_))) >= 20
   expect handsets.count(handset => slip_in(handset) is some(:cut_off_case(_))) >= 10
+  expect handsets.count(handset => slip_in(handset) is some(:cut_off_heat(_))) >= 5
 }
 
 test "any made-up phone is refused just where heat can't get through" (seed: u64) {
