@@ -780,6 +780,66 @@ test "two runs that save to one file at once leave one of their studies, whole" 
   })
 }
 
+const study_changed = "warmphone: the study changed after it was read, so nothing was saved\n"
+
+test "of two tunings that read the same study, one saves and the other says that it didn't"
+    with scenarios {
+  with_tunable(() => {
+    names = ["burst", "steady"]
+    commands = names.map(name => "tune study.json -g {name} --vary max_watts=3,4")
+    unsaved = commands.map(command => run_command(command).stdout)
+    running = commands.map(command => start_command("{command} --save study.json"))
+    exit_codes = running.map(process => process.wait_for_exit(1m) else -1)
+    expect exit_codes.sorted() == [0, 3]
+    expect running.map(process => process.stdout()) == unsaved
+
+    (saver, other) = if exit_codes[0] == 0 { (0, 1) } else { (1, 0) }
+    expect running[other].stderr() == study_changed
+    expect study.parse(read_file("study.json") else "").governors.keys()
+      == ["steady", "burst", "{names[saver]}-tuned"]
+  })
+}
+
+test "a study that nobody changed is saved over, by another path" with scenarios {
+  with_tunable(() => {
+    tuned = """
+      Tuning steady, with a case limit of 39 °C, a margin of 0 °C and a minimum charge of 0 Wh
+        try    zones[0].target_c  missed frames  share  charged Wh  peak case °C
+        given                 37          1,301  36.1%        0.10          36.5  passes
+        1                     39          1,070  29.7%        0.10          37.5  passes
+        2                     41            778  21.6%        0.11          38.7  passes
+
+      Recommended: zones[0].target_c=41
+
+      """
+    expect tune_with("-g steady --vary zones[0].target_c=39,41 --save ./study.json")
+      == CommandResult { stdout: tuned }
+    compared = """
+      game, open air
+        governor      on time  late  dropped  charged Wh  swings  ripple °C  peak case °C
+        steady          1,176   624        0        0.07       0        0.0          34.4
+        burst           1,018   434      348        0.17       3        3.9          36.5
+        steady-tuned    1,566   234        0        0.03       0        0.0          35.0
+
+      game, cover
+        governor      on time  late  dropped  charged Wh  swings  ripple °C  peak case °C
+        steady          1,123   677        0        0.02       0        0.0          36.5
+        burst             680   622      498        0.11       2        3.9          36.8
+        steady-tuned    1,256   544        0        0.08       0        0.0          38.7
+
+      Overall, with a case limit of 39 °C
+        governor      missed frames  share  charged Wh
+        steady                1,301  36.1%        0.10  safe
+        burst                 1,902  52.8%        0.28  safe
+        steady-tuned            778  21.6%        0.11  safe
+
+      Recommended: steady-tuned
+
+      """
+    expect run_command("compare study.json") == CommandResult { stdout: compared }
+  })
+}
+
 // The handset and the game of tunable.json, with three more scenarios.
 fn four_scenarios() -> Study {
   more = json.decode_strict<Map<Text, Scenario>>(`

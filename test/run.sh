@@ -65,3 +65,25 @@ for unwritable in folder missing/tuned.json; do
   expect_text out 'Recommended: capped as given'
   expect_text err "the study wasn't saved"
 done
+
+# The limit is lowered while the tries run. The edits go on until tune ends, and no two are alike,
+# so one comes after it has read the study, however slowly it starts.
+cp "$example" study.json
+ln -s study.json link.json
+(
+  code=0
+  "$PROGRAM" tune study.json -g capped --vary max_watts=2:4:0.1 --save link.json > out 2> err \
+    || code=$?
+  echo "$code" > exit_code
+) &
+edits=0
+while [ ! -s exit_code ]; do
+  edits=$((edits + 1))
+  sed "s/\"case_limit_c\": 44/\"case_limit_c\": 42.000${edits}1/" "$example" > edited.json
+  mv edited.json study.json
+done
+wait
+test "$(cat exit_code)" -eq 3
+expect_text out 'Recommended: '
+expect_text err 'the study changed'
+expect_text study.json '"case_limit_c": 42.'
