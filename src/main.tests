@@ -1,6 +1,10 @@
 // These tests run the real main on a simulated machine.
+import file_details
 import json
-import server/scenarios { CommandResult, read_file, run_command, start_command, write_file }
+import sim
+import server/scenarios {
+  CommandResult, read_file, remove_file, run_command, start_command, write_file,
+}
 import ./fixtures { tiny_study_json }
 import ./governor { Governor }
 import ./simulation { Scenario }
@@ -797,6 +801,96 @@ test "of two tunings that read the same study, one saves and the other says that
     expect running[other].stderr() == study_changed
     expect study.parse(read_file("study.json") else "").governors.keys()
       == ["steady", "burst", "{names[saver]}-tuned"]
+  })
+}
+
+// What became of a change that someone made to the study during a tuning.
+type Fate =
+  | read_by_tune  // It came first, so `tune` went by it.
+  | kept          // `tune` printed its results, and said that it didn't save.
+  | undone        // The new study was written already, and only had to be renamed.
+  | made_after    // `tune` had already saved.
+
+// Just before one of the command's file operations, replaces the study with `edited`, which has a
+// limit of 38 °C, or else removes it. Returns none if the command has fewer operations than that.
+fn fate_of_change(command: Str, original: Str, edited: Text?, operation: Int) -> Fate? {
+  write_file("study.json", original)
+  (answered, found) = sim.pause_at_file_operation(
+    operation,
+    1m,
+    () => run_command(command),
+    _ => {
+      had_saved = read_file("study.json") != Text(original)
+      had_drafted = scenarios.count_files_containing("burst-tuned") > 0
+      if edited is some(text) { write_file("study.json", text) } else { remove_file("study.json") }
+      (had_saved, had_drafted)
+    },
+  )
+
+  (had_saved, had_drafted) = try found
+  left = read_file("study.json")
+  if had_saved {
+    expect answered.exit_code == 0 and left == edited
+    return :made_after
+  }
+
+  if answered.exit_code == 3 {
+    expect answered.stdout.contains("\nRecommended: ") and answered.stderr == study_changed
+    expect left == edited
+    return :kept
+  }
+
+  if edited is none and answered.exit_code == 2 and left is none { return :read_by_tune }
+  expect answered.exit_code == 0
+  if answered.stdout.contains("a case limit of 38 °C") {
+    expect study.parse(left else "").handset.case_limit_c == 38.0
+    return :read_by_tune
+  }
+
+  expect had_drafted
+  :undone
+}
+
+test "at whatever moment the study is changed or removed, only the save's last instant undoes that"
+    with scenarios {
+  (read_path, saved_path) = each(
+    ("study.json", "study.json"),
+    ("study.json", "./study.json"),
+    ("study.json", "link.json"),
+    ("link.json", "study.json"),
+  )
+
+  original = tunable_json.replace(`"seconds": 60`, `"seconds": 1`)
+  lowered = original.replace(`"case_limit_c": 39`, `"case_limit_c": 38`)
+  edited = each(some(lowered), none)
+  with_tunable(() => {
+    link_to_study("link.json")
+    command = "tune {read_path} -g burst --vary max_watts=1 --save {saved_path}"
+    var fates = List<Fate>()
+    while fate_of_change(command, original, edited, fates.size + 1) is some(fate) {
+      fates.push(fate)
+    }
+
+    fates.dedup()
+    expect fates == [:read_by_tune, :kept, :undone, :made_after]
+  })
+}
+
+fn link_to_study(path: Path) {
+  with FileControl = scenarios.SceneFileControl {} { file_details.make_symlink("study.json", path) }
+}
+
+test "two tunings that save over one study, however they overlap, lose neither winner unsaid"
+    with scenarios {
+  saved_path = each("study.json", "link.json")
+  with_tunable(() => {
+    write_file("study.json", tunable_json.replace(`"seconds": 60`, `"seconds": 1`))
+    link_to_study("link.json")
+    scenarios.check_concurrent(
+      "tune study.json -g burst --vary max_watts=1 --save {saved_path}",
+      "tune study.json -g steady --vary max_watts=1 --save study.json",
+      busy: ["the study changed"],
+    )
   })
 }
 
