@@ -32,6 +32,7 @@
 13. A scenario's two tables are the same, whichever other scenarios are named with it.
 14. `compare` prints the same with every scenario named as with none.
 15. No study gets results if two stores are linked twice, or a panel covers a store that has no air.
+16. Saving over the study never silently undoes a change that was made while the tries ran.
 
 ## Other rules
 - A run ends with its last phase. Whoever wants later heat counted adds a rest.
@@ -83,4 +84,8 @@
   `too little charge` when its fractions, under 1 mWh a run, would have made up the gap.
 - A try's number has no commas.
 - `--save` saves the governor as given if that wins. It writes the study as `tune` read it, laid out
-  afresh and with its defaults spelled out, so an edit to FILE in the meantime is lost.
+  afresh and with its defaults spelled out.
+- FILE counts as the study if they're one file when `tune` starts, or when it saves. A hard link
+  counts too, but saving to one replaces just that name. The study can't be saved over by a name
+  such as /dev/stdin.
+- With no winner, `tune` exits with 1 and doesn't look at whether the study changed.

@@ -93,11 +93,20 @@ prints:
 | VALUES | A list with commas, of plain decimals or `FROM:TO:STEP`, which counts up exactly and never passes TO. A value that a study would refuse is refused before anything runs. |
 | `--margin C` | How many °C a try's highest peak has to be below the case limit. The default is 0. |
 | `--charge WH` | How many Wh a try has to charge in all of its runs, before the table rounds that. The default is 0. |
-| `--save FILE` | Writes the whole study, with the winner as its last governor, `NAME-tuned`, in place of any older one. FILE may be the study itself. It's left as it was if there's no winner, or if it can't be written. |
+| `--save FILE` | Writes the whole study, with the winner as its last governor, `NAME-tuned`, in place of any older one. It's left as it was if there's no winner, or if it can't be written. |
 
 A try **passes** if it's safe, keeps the margin and charges enough. Those that pass are ranked as
 `compare` ranks governors, and the last tie goes to the earliest. A combination that leaves a
 `release_c` at or above its `trip_c` is skipped.
+
+FILE may be the study itself, by any path or link. Then `tune` only saves if the file still holds
+exactly the bytes that it read. If the study was edited or removed meanwhile, it's left as it is, the
+results are still printed, standard error says that the study changed, and the exit code is 3. So of
+two tunings that read the same study, one saves, and you run the other again. This has limits:
+- The last look at the study comes just before the new one takes its place. Tunings on one machine
+  take turns there, but what another program or machine writes in that instant is lost.
+- An editor that still has the old study open can save it over the tuned one.
+- Any other FILE is replaced whatever it holds, even if it's a study that another `tune` is using.
 
 ## Writing a study
 A study is one JSON file with a `handset`, named `governors` and named `scenarios`. Start from a
@@ -195,7 +204,8 @@ Proved:
 - **Saving.** Only `tune` writes a file, and only with a winner that passes. The file is the study
   that it ran, with the winner last. Nothing else changes, except that a governor with the winner's
   name is replaced. It's only tested that this name is `NAME-tuned`, that `compare` accepts the file
-  and gives the same results, and that a failed save leaves the old file.
+  and gives the same results, and that a failed save leaves the old file. That a study which has
+  changed isn't saved over is only tested too, with a change before each of `tune`'s file operations.
 
 Only tested:
 - **Whole runs,** against a plain model in src/model.tests, on made-up phones with four stores and

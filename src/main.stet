@@ -6,6 +6,7 @@ import ./body { Enclosure }
 import ./goal { Goal }
 import ./report
 import ./simulation
+import ./source { Source }
 import ./study { Study }
 import ./sweep
 import ./timeline { Lane }
@@ -15,8 +16,8 @@ import ./verdict
 import ./wiring
 
 // No file is changed in any other way.
-claim never uses files except [io.read_text, io.save]
-claim never uses io.save except [tune]
+claim never uses files except [files.read, Source.save]
+claim never uses Source.save except [tune]
 
 // Steps heat through an invented phone, and compares the governors that divide its power.
 type Command =
@@ -77,7 +78,10 @@ fn answer(command: Command) -> Answer {
     :compare(file, options) => compare(load(file), options)
     :timeline(file, options) => Answer { text: draw_timeline(load(file), options) }
     :trace(file, options) => Answer { text: trace_run(load(file), options) }
-    :tune(file, options) => tune(load(file), options)
+    :tune(file, options) => {
+      origin = Source.read(file.path(), options.save?.path())
+      tune(study.parse(origin.text), origin, options)
+    }
   }
 }
 
@@ -119,11 +123,11 @@ fn trace_run(studied: Study, options: TraceOptions) -> Text {
   trace_csv.format(simulation.run(studied.handset, entrant, scenario, enclosure(options.cover)))
 }
 
-fn tune(studied: Study, options: TuneOptions) -> Answer {
+fn tune(studied: Study, origin: Source, options: TuneOptions) -> Answer {
   proved require wiring.is_sound(studied.handset)
 
   // What's saved is this study, with a winner that passes added, and nothing else changed.
-  claim before io.save(_, contents, _) {
+  claim before Source.save(_, _, contents) {
     any tuning.tune(tried, name, _, aim) returned tuned {
       identical(tried, studied)
         and tuned.winner is some(i)
@@ -144,11 +148,13 @@ fn tune(studied: Study, options: TuneOptions) -> Answer {
 
   // This comes before the printing, which a reader that goes away would cut short.
   if options.save is some(file) {
-    io.save(file.path(), study.format(improved)) catch e {
-      return Answer {
-        text,
-        exit_code: report_error(exit_output_lost, "the study wasn't saved: {e}"),
+    origin.save(file.path(), study.format(improved)) catch e {
+      message: Text = match e {
+        source.Changed(_) => "the study changed after it was read, so nothing was saved"
+        io.Error(unwritable) => "the study wasn't saved: {unwritable}"
       }
+
+      return Answer { text, exit_code: report_error(exit_output_lost, message) }
     }
   }
 

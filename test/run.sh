@@ -87,3 +87,24 @@ test "$(cat exit_code)" -eq 3
 expect_text out 'Recommended: '
 expect_text err 'the study changed'
 expect_text study.json '"case_limit_c": 42.'
+
+# Of several tunings at once, just those that exit with 0 have their winner in the study.
+cp "$example" study.json
+for name in smooth capped burst; do
+  (
+    code=0
+    "$PROGRAM" tune study.json -g "$name" --vary max_watts=3,3.2 --save link.json \
+      > "$name.out" 2> "$name.err" || code=$?
+    echo "$code" > "$name.code"
+  ) &
+done
+wait
+expect_text study.json '-tuned"'
+for name in smooth capped burst; do
+  if grep -q "$name-tuned" study.json; then
+    test "$(cat "$name.code")" -eq 0
+  else
+    test "$(cat "$name.code")" -eq 3
+    expect_text "$name.err" 'the study changed'
+  fi
+done
