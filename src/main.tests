@@ -1202,8 +1202,57 @@ test "a governor that would have won a tie is said to be ruled out" with scenari
   })
 }
 
-test "nothing is added about a governor that would have lost anyway" with scenarios {
+test "a governor that would have lost a tie is said to be ruled out too" with scenarios {
   with_flat_out(["burst", "flat-out"], () => {
-    expect compare_with("-s camera").stdout.ends_with("  safe\n\nRecommended: burst\n")
+    expect compare_with("-s camera").stdout
+      .ends_with("  safe\n\n{flat_out_ruled_out}Recommended: burst\n")
+  })
+}
+
+test "all that look safe and aren't are ruled out in the study's order, wherever they rank"
+    with scenarios {
+  var studied = four_scenarios()
+  studied.scenarios.retain((name, _) => name is "game" | "camera")
+  studied.governors = Map.of_pairs([
+    ("warm", Governor { max_watts: 3.4 }),
+    ("steady", copy studied.governor("steady")),
+    ("flat-out", Governor {}),
+    ("burst", copy studied.governor("burst")),
+    ("rash", Governor { max_watts: 4 }),
+  ])
+
+  with_study(studied, () => {
+    stdout = """
+      camera, open air
+        governor  on time  late  dropped  charged Wh  swings  ripple °C  peak case °C
+        warm            0   364      116        0.00       0        0.0          30.2
+        steady        252   170       58        0.00       0        0.0          31.9
+        flat-out      480     0        0        0.00       0        0.0          33.5
+        burst         480     0        0        0.00       0        0.0          33.5
+        rash            0   356      124        0.00       0        0.0          30.5
+
+      camera, cover
+        governor  on time  late  dropped  charged Wh  swings  ripple °C  peak case °C
+        warm            0   364      116        0.00       0        0.0          30.2
+        steady        258   165       57        0.00       0        0.0          32.0
+        flat-out      480     0        0        0.00       0        0.0          33.5
+        burst         480     0        0        0.00       0        0.0          33.5
+        rash            0   356      124        0.00       0        0.0          30.6
+
+      Overall (camera), with a case limit of 39 °C
+        governor  missed frames   share  charged Wh
+        warm                960  100.0%        0.00  safe
+        steady              450   46.9%        0.00  safe
+        flat-out              0    0.0%        0.00  safe
+        burst                 0    0.0%        0.00  safe
+        rash                960  100.0%        0.00  safe
+
+      Over all scenarios, warm is ruled out: fails 1 of 4 runs; too hot in game, cover
+      Over all scenarios, flat-out is ruled out: fails 2 of 4 runs; too hot in game, cover
+      Over all scenarios, rash is ruled out: fails 1 of 4 runs; too hot in game, cover
+      Recommended: burst
+
+      """
+    expect compare_with("-s camera") == CommandResult { stdout }
   })
 }

@@ -30,6 +30,11 @@ expect_text out 'Overall (game), with a case limit of 44 °C'
 expect_text out 'eager is ruled out: fails 1 of 6 runs; too hot in summer-match, cover'
 expect_text out 'Recommended: smooth'
 
+# It's ruled out even where it only ties with a winner that's listed before it.
+sed '/charge_watt_hours/d' "$example" > uncharged.json
+expect_exit 0 "$PROGRAM" compare uncharged.json --scenario game-charging
+expect_text out 'eager is ruled out: fails 1 of 6 runs; too hot in summer-match, cover'
+
 expect_exit 0 "$PROGRAM" timeline "$example" --scenario game --cover
 expect_text out 'game, cover: 1800 s'
 
