@@ -25,6 +25,27 @@ fn printed(studied: Study, named: [Text]) -> Text {
 // A report's parts are set apart by empty lines.
 fn parts(report: Str) -> List<Text> { report.split_text("\n\n").map(part => Text(part)) }
 
+// Reads the remark on each governor from an overall table.
+fn standings(overall: Str) -> Map<Text, Text> {
+  Map.of(overall.lines()[2..], row => {
+    words = row.words().list()
+    (Text(words[0]), words[4..].join(" "))
+  })
+}
+
+// Works out who has to be ruled out below an overall table, from the table of the whole study.
+fn plain_warnings(studied: Study, overall: Str) -> Text {
+  shown = standings(overall)
+  var warnings = ""
+  for governor, standing in standings(parts(printed(studied, []))[2 * names.size]) {
+    if shown[governor] == "safe" and standing != "safe" {
+      warnings.add("Over all scenarios, {governor} is ruled out: {standing}\n")
+    }
+  }
+
+  warnings
+}
+
 // Works out the last line from the runs themselves.
 fn plain_advice(studied: Study, named: [Text]) -> Text {
   var safe = List<((Int, Int, Int), Text)>()
@@ -69,9 +90,25 @@ test "named scenarios print as a study of just them would, but for who's ruled o
   title = if alone.scenarios.size == 3 { "Overall," } else { "Overall ({listed})," }
   expect found[tables] == expected[tables].replace("Overall,", title)
 
-  advice = plain_advice(studied, named)
-  expect found[tables + 1].ends_with(advice)
-  expect (found[tables + 1] == advice) == (expected[tables + 1] == advice)
+  expect found[tables + 1] == plain_warnings(studied, found[tables]) + plain_advice(studied, named)
+}
+
+test "no row says safe of a governor that fails somewhere, unless it's said to be ruled out" (
+  seed: u64,
+) {
+  // The limit is where the coolest governor just stays safe, so there's a winner to rank below.
+  var studied = made_up_study(seed)
+  studied.handset.shutdown_c = 200.0
+  peaks = studied.governors.filter_map((_, entrant) => {
+    verdict.try_everywhere(studied, entrant).map(trial => trial.outcome.peak_case_c).max()
+  })
+
+  studied.handset.case_limit_c = min(peaks.sorted()[0], 200.0)
+  for name in names {
+    [_, _, overall, advice] =
+      parts(printed(studied, [name])) else panic("a scenario has two tables")
+    expect advice == plain_warnings(studied, overall) + plain_advice(studied, [name])
+  }
 }
 
 test "the made-up studies often have a governor that's ruled out, and often a winner" {

@@ -201,6 +201,18 @@ fn recommend(entries: [Entry], counted: [Entry], limit_c: Celsius) -> Size? {
 // The governors that would have been preferred, had they not failed in a scenario that wasn't
 // chosen.
 pub fn Verdict.ruled_out(self, limit_c: Celsius) -> List<Entry> {
+  require @counted.size == @entries.size
+
+  // Every governor that looks safe in the chosen scenarios, and isn't, is listed.
+  claim every i, shown in @counted {
+    if shown.is_safe(limit_c) and not @entries[i].is_safe(limit_c) {
+      any listed in result { identical(listed, @entries[i]) }
+    }
+  }
+
+  // No safe governor is.
+  claim every listed in result { not listed.is_safe(limit_c) }
+
   var found = List<Entry>()
   for i, entry in @counted {
     if not entry.is_safe(limit_c) { continue }
