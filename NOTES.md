@@ -1,13 +1,7 @@
 # Notes
 
 ## Open questions about the spec
-- **May `compare --scenario` recommend a governor that's too hot in a scenario that wasn't named?**
-  We say no. The ticket ranks by the named scenarios alone, but SPEC.md and rule 1 say "in any
-  scenario". So every scenario still runs, and such a governor is ruled out, as is one that shuts
-  down there. On the example, `-s game` recommends `smooth`, since `eager` fails in `summer-match`.
-- **Should that governor's row still say `safe`?** We say yes, since the ticket has the overall
-  table cover just the named runs. A line below the table says why it's ruled out, if it ranks above
-  the winner or there's no winner. One that ranks below the winner gets no warning.
+None.
 
 ## Rules that must always hold
 1. A governor that breaks the case limit in any scenario, in open air or in the cover, is never
@@ -33,6 +27,8 @@
 14. `compare` prints the same with every scenario named as with none.
 15. No study gets results if two stores are linked twice, or a panel covers a store that has no air.
 16. Saving over the study never silently undoes a change that was made while the tries ran.
+17. `compare` never shows a governor as `safe`, when it fails in some scenario, without saying that
+    it's ruled out.
 
 ## Other rules
 - A run ends with its last phase. Whoever wants later heat counted adds a rest.
@@ -41,6 +37,7 @@
   `tune`'s, so rounding may decide an exact landing.
 - Of the governors that are safe in every scenario, the one that misses the fewest frames in the
   named scenarios wins, and charging only breaks ties. Ties go by the named scenarios too.
+- A governor whose row already says that it fails gets no "ruled out" line.
 - Of several scenario names that the study doesn't have, the first that's given is refused.
 - Leakage and background heat are outside the allowance. A governor only notices them by its
   sensors.

@@ -62,8 +62,8 @@ prints the game's two tables, and then:
     Recommended: smooth
 
 The table's `safe` speaks only for the named scenarios. **To be recommended, a governor still has to
-be safe in all of the study's,** so they're all run, and naming a few saves no time. A line says why
-a governor is ruled out, if it would otherwise have been preferred.
+be safe in all of the study's,** so they're all run, and naming a few saves no time. Every governor
+whose row says `safe`, but that fails in another scenario, gets a line that says why it's ruled out.
 
 ## Tuning a governor
 `tune` tries a governor as given, and then with every combination of some values, up to 10,000. Each
@@ -174,8 +174,10 @@ Proved:
 - **Each result is its own.** Every governor has a result for each scenario, in open air and in the
   cover, and it comes from that very run.
 - **Chosen scenarios.** Naming scenarios chooses just those, and naming none chooses all. The names
-  are refused exactly when the study lacks one. Choosing changes no run's results. It's only tested
-  that `compare` ranks by the names that you typed, and whom it says is ruled out.
+  are refused exactly when the study lacks one. Choosing changes no run's results. Every governor
+  that's safe in the chosen scenarios and fails in another is among those ruled out, and none that's
+  safe in all of them is. It's only tested that `compare` ranks by the names that you typed, and that
+  it prints a line for each of those governors, in order, and for no other.
 - **Peaks and shutdowns.** A run's peak is the highest temperature that any store of the case had.
   The run counts as shut down exactly when a step left any of the phone's stores at `shutdown_c` or
   above. That it then draws nothing and gives off no heat is only tested.

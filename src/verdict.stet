@@ -198,8 +198,7 @@ fn recommend(entries: [Entry], counted: [Entry], limit_c: Celsius) -> Size? {
   best
 }
 
-// The governors that would have been preferred, had they not failed in a scenario that wasn't
-// chosen.
+// The governors that are safe in the chosen scenarios but fail in another, in the study's order.
 pub fn Verdict.ruled_out(self, limit_c: Celsius) -> List<Entry> {
   require @counted.size == @entries.size
 
@@ -215,12 +214,7 @@ pub fn Verdict.ruled_out(self, limit_c: Celsius) -> List<Entry> {
 
   var found = List<Entry>()
   for i, entry in @counted {
-    if not entry.is_safe(limit_c) { continue }
-    if @recommended is some(best) and (@counted[best].rank(), best) <= (entry.rank(), i) {
-      continue
-    }
-
-    found.push(@entries[i])
+    if entry.is_safe(limit_c) and not @entries[i].is_safe(limit_c) { found.push(@entries[i]) }
   }
 
   found
