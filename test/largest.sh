@@ -55,6 +55,14 @@ test "$code" -eq 2
 test ! -s out
 grep -q 'handset.stores.lid: no links' err
 
+# With that one joined, the last of all those links is found to repeat the first.
+sed 's/^], "cover"/,{"from": "lid", "to": "s0", "watts_per_c": 1},{"from": "s0", "to": "s1", "watts_per_c": 0}&/' \
+  chain.json > twice.json
+code=0
+"$PROGRAM" compare twice.json > out 2> err || code=$?
+test "$code" -eq 2
+grep -qF 'handset.links[200000]: an earlier link' err
+
 # 10,000 of 20,000 scenarios are named.
 sed '/"game"/,$d' "$(dirname "$0")/tunable.json" > many.json
 awk 'BEGIN {
