@@ -80,6 +80,8 @@ None.
 - `--charge` counts each run's whole mWh, as `compare`'s total does. So a try can be told
   `too little charge` when its fractions, under 1 mWh a run, would have made up the gap.
 - A try's number has no commas.
+- Of an option that's given twice, the last counts, apart from `--vary` and `compare`'s
+  `--scenario`.
 - `--save` saves the governor as given if that wins. It writes the study as `tune` read it, laid out
   afresh and with its defaults spelled out.
 - FILE counts as the study if they're one file when `tune` starts, or when it saves. A hard link

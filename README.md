@@ -93,16 +93,16 @@ prints:
 | VALUES | A list with commas, of plain decimals or `FROM:TO:STEP`, which counts up exactly and never passes TO. A value that a study would refuse is refused before anything runs. |
 | `--margin C` | How many °C a try's highest peak has to be below the case limit. The default is 0. |
 | `--charge WH` | How many Wh a try has to charge in all of its runs, before the table rounds that. The default is 0. |
-| `--save FILE` | Writes the whole study, with the winner as its last governor, `NAME-tuned`, in place of any older one. It's left as it was if there's no winner, or if it can't be written. |
+| `--save FILE` | Writes the whole study, with the winner as its last governor, `NAME-tuned`, in place of any older one. FILE is left as it was if there's no winner, or if it can't be written. |
 
 A try **passes** if it's safe, keeps the margin and charges enough. Those that pass are ranked as
 `compare` ranks governors, and the last tie goes to the earliest. A combination that leaves a
 `release_c` at or above its `trip_c` is skipped.
 
 FILE may be the study itself, by any path or link. Then `tune` only saves if the file still holds
-exactly the bytes that it read. If the study was edited or removed meanwhile, it's left as it is, the
-results are still printed, standard error says that the study changed, and the exit code is 3. So of
-two tunings that read the same study, one saves, and you run the other again. This has limits:
+exactly the bytes that it read. If the study was edited or removed meanwhile, it's left as it is,
+the results are still printed, standard error says that the study changed, and the exit code is 3.
+So of two tunings that read the same study, one saves, and you run the other again. This has limits:
 - The last look at the study comes just before the new one takes its place. Tunings on one machine
   take turns there, but what another program or machine writes in that instant is lost.
 - An editor that still has the old study open can save it over the tuned one.
@@ -176,8 +176,8 @@ Proved:
 - **Chosen scenarios.** Naming scenarios chooses just those, and naming none chooses all. The names
   are refused exactly when the study lacks one. Choosing changes no run's results. Every governor
   that's safe in the chosen scenarios and fails in another is among those ruled out, and none that's
-  safe in all of them is. It's only tested that `compare` ranks by the names that you typed, and that
-  it prints a line for each of those governors, in order, and for no other.
+  safe in all of them is. It's only tested that `compare` ranks by the names that you typed, and
+  that it prints a line for each of those governors, in order, and for no other.
 - **Peaks and shutdowns.** A run's peak is the highest temperature that any store of the case had.
   The run counts as shut down exactly when a step left any of the phone's stores at `shutdown_c` or
   above. That it then draws nothing and gives off no heat is only tested.
@@ -207,7 +207,8 @@ Proved:
   that it ran, with the winner last. Nothing else changes, except that a governor with the winner's
   name is replaced. It's only tested that this name is `NAME-tuned`, that `compare` accepts the file
   and gives the same results, and that a failed save leaves the old file. That a study which has
-  changed isn't saved over is only tested too, with a change before each of `tune`'s file operations.
+  changed isn't saved over is only tested too, with a change before each of `tune`'s file
+  operations.
 
 Only tested:
 - **Whole runs,** against a plain model in src/model.tests, on made-up phones with four stores and

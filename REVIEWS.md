@@ -1,5 +1,8 @@
 # Reviews
 
+The owner has since settled all twelve questions below. The program changed for 3, 4, 7, 8, 9 and
+the second half of 1, as README.md describes. The rest, and 3's faint link, stay as they are.
+
 ## 2027-01-09, at 676465b: no bug found
 
 ### What was tried, on the built program
