@@ -33,7 +33,7 @@ and 3 if output was lost or a study couldn't be saved.
   doesn't hold the next up. So a frame that starts as it arrives, at steady speeds, is on time
   exactly when megacycles × fps is at most the MHz, for both processors.
 - Only a frame that waits its turn is rounded. Each processor takes it up on its next 1/fps of a
-  cycle, so its finish is rounded up by a microsecond at most.
+  cycle, so its finish is rounded up by a microsecond at most, even where that makes it late.
 - In a timeline's `on time` row, a column is `█` only if at least 99% of its frames were on time.
 - **Swings** counts how often the allowance fell by 0.5 W or more and then rose by as much.
   **Ripple** is the most that the case temperature fell and then rose again, from 0.1 °C up,
