@@ -1,36 +1,63 @@
-// A handset that's small enough to work out by hand.
-import json
-import ./handset { Handset }
+// The phone that most tests use, and its variants. Each variant says just how it differs.
+import ./governor { Governor }
+import ./handset { Handset, Level }
+import ./simulation { Scenario }
+import ./study { Study }
+import ./workload { FrameRate, FrameWork, Megacycles, Phase, Seconds }
+import ./zone { Pi }
 
-pub const tiny_json = `
-  {
-    "case_limit_c": 40, "shutdown_c": 100,
-    "stores": {
-      "chip": {"joules_per_c": 0.5},
-      "back": {"joules_per_c": 2, "air_watts_per_c": 0.25, "background_watts": 0.5, "is_case": true}
-    },
-    "links": [{"from": "chip", "to": "back", "watts_per_c": 0.5}],
-    "cover": {"back": {"joules_per_c": 1, "contact_watts_per_c": 1, "air_watts_per_c": 0.25}},
-    "sensors": {"skin": {"store": "back", "delay_ms": 0}},
-    "computing": {"store": "chip", "levels": [{"speed": 100, "watts": 0.5}, {"speed": 200, "watts": 2}]},
-    "graphics": {"store": "chip", "levels": [{"speed": 50, "watts": 0.5}, {"speed": 100, "watts": 3}]},
-    "charging": {"store": "back", "levels": [{"speed": 0, "watts": 0}, {"speed": 3600, "watts": 1}]}
-  }
-  `
+// A chip that's linked to a back, with the governors "steady" and "burst" and a minute of "game".
+// It's written as a person would write it, with the defaults left out.
+pub const base_json: Str = embed "../test/base.json"
 
-pub fn tiny_handset() -> Handset { json.decode_strict<Handset>(tiny_json) }
+pub fn base_study() -> Study { study.parse(base_json) }
+
+// For a test of how a study is written. Any other variant sets the fields of a `Study`.
+pub fn edited(text: Str, before: Str, after: Str) -> Text {
+  expect text.count(before) == 1
+  text.replace(before, after)
+}
+
+// A phase whose frames are all alike.
+pub fn steady_phase(
+  fps: FrameRate,
+  computing: Megacycles,
+  graphics: Megacycles,
+  seconds: Seconds = 1,
+) -> Phase {
+  Phase { seconds, fps, frames: [FrameWork { computing, graphics }] }
+}
+
+// The base phone, with numbers that are small enough to work out by hand.
+pub fn tiny_handset() -> Handset {
+  var handset = base_study().handset
+  handset.case_limit_c = 40.0
+  handset.shutdown_c = 100.0
+  handset.stores["back"].background_watts = 0.5
+  handset.cover["back"].contact_watts_per_c = 1.0
+  handset.sensors["skin"].delay_ms = 0
+  handset.computing.levels = [Level { speed: 100, watts: 0.5 }, Level { speed: 200, watts: 2 }]
+  handset.graphics.levels = [Level { speed: 50, watts: 0.5 }, Level { speed: 100, watts: 3 }]
+  handset.charging.levels = [Level { speed: 0, watts: 0 }, Level { speed: 3600, watts: 1 }]
+  handset
+}
 
 // The governor "hot" draws every frame and passes 40 °C in the cover. "cool" is safe but too slow.
-pub fn tiny_study_json() -> Text {
-  `{"handset": ` + tiny_json + `
-    ,
-    "governors": {
-      "hot": {},
-      "cool": {"zones": [{"type": "pi", "sensor": "skin", "target_c": 0, "base_watts": 0, "watts_per_c": 1}]}
-    },
-    "scenarios": {
-      "game": {"air_c": 30, "phases": [{"seconds": 60, "fps": 10, "frames": [{"computing": 10, "graphics": 2.5, "count": 9}, {"computing": 12, "graphics": 2.5}]}]},
-      "rest": {"air_c": 20, "charge_watt_hours": 0.03, "phases": [{"seconds": 40}]}
-    }}
-    `
+pub fn tiny_study() -> Study {
+  allow_nothing = Pi { sensor: "skin", target_c: 0.0, base_watts: 0, watts_per_c: 1.0 }
+  frames: List<FrameWork> = [
+    FrameWork { computing: 10, graphics: 2.5, count: 9 },
+    FrameWork { computing: 12, graphics: 2.5 },
+  ]
+  Study {
+    handset: tiny_handset(),
+    governors: Map.of_pairs([
+      ("hot", Governor {}),
+      ("cool", Governor { zones: [:pi(allow_nothing)] }),
+    ]),
+    scenarios: Map.of_pairs([
+      ("game", Scenario { air_c: 30.0, phases: [Phase { seconds: 60, fps: 10, frames }] }),
+      ("rest", Scenario { air_c: 20.0, phases: [Phase { seconds: 40 }], charge_watt_hours: 0.03 }),
+    ]),
+  }
 }

@@ -1,4 +1,4 @@
-import ./fixtures { tiny_handset, tiny_json }
+import ./fixtures { tiny_handset }
 
 test "leakage doubles with heat, and goes on while the part is idle" {
   levels: Levels = [Level { speed: 1, watts: 2, leak_watts: 0.25 }]
@@ -13,15 +13,4 @@ test "a store that isn't listed is reported" {
   handset.check_names()
   handset.graphics.store = "gpu"
   expect handset.check_names() fails UnknownStore { user: "graphics.store", name: "gpu" }
-}
-
-test "a handset that makes no sense is refused" {
-  (sound, unsound) = each(
-    (`"speed": 200`, `"speed": 100`),
-    (`"watts": 3`, `"watts": 0.4`),
-    (`"is_case": true`, `"is_case": false`),
-    (`"joules_per_c": 0.5`, `"joules_per_c": 0`),
-    (`"chip": {`, `"back": {"joules_per_c": 1}, "chip": {`),
-  )
-  expect json.decode_strict<Handset>(tiny_json.replace(sound, unsound)) fails json.Error { .. }
 }

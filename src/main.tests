@@ -5,17 +5,16 @@ import sim
 import server/scenarios {
   CommandResult, read_file, remove_file, run_command, start_command, write_file,
 }
-import ./fixtures { tiny_study_json }
+import ./fixtures { base_json, edited, tiny_study }
 import ./governor { Governor }
 import ./simulation { Scenario }
 
 const tiny_report: Str = embed "../test/tiny.report"
 const round_report: Str = embed "../test/round.report"
-const tunable_json: Str = embed "../test/tunable.json"
 const example_json: Str = embed "../examples/ember.json"
 
 fn with_tool(scene: fn()) {
-  scenarios.run(main, autostart: false, files: [("tiny.json", tiny_study_json())], scene)
+  scenarios.run(main, autostart: false, files: [("tiny.json", study.format(tiny_study()))], scene)
 }
 
 test "trace prints a row for each second" with scenarios {
@@ -42,9 +41,15 @@ test "a governor that's too hot only in the cover isn't recommended" with scenar
 test "with a higher limit the faster governor wins, and with a lower one nobody does"
     with scenarios {
   with_tool(() => {
-    write_file("high.json", tiny_study_json().replace(`"case_limit_c": 40`, `"case_limit_c": 42`))
+    write_file(
+      "high.json",
+      edited(study.format(tiny_study()), `"case_limit_c": 40`, `"case_limit_c": 42`),
+    )
     expect run_command("compare high.json").stdout.ends_with("\nRecommended: hot\n")
-    write_file("low.json", tiny_study_json().replace(`"case_limit_c": 40`, `"case_limit_c": 31`))
+    write_file(
+      "low.json",
+      edited(study.format(tiny_study()), `"case_limit_c": 40`, `"case_limit_c": 31`),
+    )
     refused = run_command("compare low.json")
     expect refused.exit_code == 1
       and refused.stdout.ends_with("\nNo governor can be recommended.\n")
@@ -114,13 +119,13 @@ test "a name can't send control characters to the terminal" with scenarios {
   with_tool(() => {
     write_file(
       "odd.json",
-      tiny_study_json().replace("cool", `c\u001bl`).replace("rest", `r\u001bt`),
+      study.format(tiny_study()).replace("cool", `c\u001bl`).replace("rest", `r\u001bt`),
     )
     answered = run_command("compare odd.json")
     expect answered.exit_code == 0 and not answered.stdout.contains("\u{1b}")
     named = run_command("compare odd.json -s r\u{1b}t")
     expect named.stdout.contains("Overall (r") and not named.stdout.contains("\u{1b}")
-    write_file("odd.json", tiny_study_json().replace(`"hot"`, `"h\u001bt"`))
+    write_file("odd.json", study.format(tiny_study()).replace(`"hot"`, `"h\u001bt"`))
     warned = run_command("compare odd.json -s rest")
     expect warned.stdout.contains("t is ruled out") and not warned.stdout.contains("\u{1b}")
   })
@@ -347,7 +352,7 @@ test "every command refuses a panel on a store that has no air" with scenarios {
   // A study that `tune` saved has the 0 spelled out.
   air = each("", `, "air_watts_per_c": 0`, `, "air_watts_per_c": -0.0`)
   expect_every_command_refuses(
-    tunable_json
+    base_json
       .replace(`"chip": {"joules_per_c": 0.5`, `"chip": {"joules_per_c": 0.5` + air)
       .replace(`"air_watts_per_c": 0.25}}`, `"air_watts_per_c": 0.25}, ` + panel + "}"),
     "handset.cover.chip: lies on a store whose air_watts_per_c is 0",
@@ -456,7 +461,7 @@ test "a ring, joined background heat, a lone store and a panel that cools are ac
     panel = `"rim": {"joules_per_c": 1, "contact_watts_per_c": 0.5, "air_watts_per_c": 0.25},`
     write_file(
       "study.json",
-      tunable_json
+      base_json
         .replace(`"stores": {`, `"stores": {` + stores)
         .replace(`"links": [`, `"links": [` + links)
         .replace(`"cover": {`, `"cover": {` + panel),
@@ -545,7 +550,7 @@ test "a column of two seconds is full at 99% of its frames, and not at 98.75%" w
 }
 
 fn with_tunable(scene: fn()) {
-  scenarios.run(main, autostart: false, files: [("study.json", Text(tunable_json))], scene)
+  scenarios.run(main, autostart: false, files: [("study.json", Text(base_json))], scene)
 }
 
 fn tune_with(options: Str) -> CommandResult { run_command("tune study.json {options}") }
@@ -634,7 +639,7 @@ test "a wrong governor, setting or value for tune exits with 2" with scenarios {
 
 test "the name of the governor that's tuned can't send control characters either" with scenarios {
   with_tunable(() => {
-    write_file("study.json", tunable_json.replace("steady", `s\u001by`))
+    write_file("study.json", base_json.replace("steady", `s\u001by`))
     answered = tune_with("-g s\u{1b}y --vary period_ms=100")
     expect answered.stdout.ends_with("y as given\n") and not answered.stdout.contains("\u{1b}")
   })
@@ -720,15 +725,15 @@ test "the saved study has the winner as its last governor" with scenarios {
 
       """
     expect run_command("compare {file}") == CommandResult { stdout }
-    if file != "study.json" { expect read_file("study.json") == Text(tunable_json) }
+    if file != "study.json" { expect read_file("study.json") == Text(base_json) }
   })
 }
 
 test "an older governor of the winner's name is left out, and the given one can be saved"
     with scenarios {
   with_tunable(() => {
-    before = study.parse(tunable_json)
-    write_file("study.json", tunable_json.replace(`"steady":`, `"burst-tuned": {}, "steady":`))
+    before = study.parse(base_json)
+    write_file("study.json", base_json.replace(`"steady":`, `"burst-tuned": {}, "steady":`))
     expect tune_with("-g burst --vary period_ms=100 --save study.json").exit_code == 0
     after = study.parse(read_file("study.json") else "")
     expect after.governors.keys() == ["steady", "burst", "burst-tuned"]
@@ -743,7 +748,7 @@ test "with no winner or a refusal, nothing is saved" with scenarios {
       expect Int(tune_with("{tune_burst} {option} --save {file}").exit_code) == exit_code
     }
 
-    expect read_file("study.json") == Text(tunable_json) and read_file("new.json") is none
+    expect read_file("study.json") == Text(base_json) and read_file("new.json") is none
   })
 }
 
@@ -755,7 +760,7 @@ test "if the disk is full, the study stays as it was, and the results are still 
     stderr = "warmphone: the study wasn't saved: \"study.json\": the disk is full\n"
     expect tune_with("{tune_burst} --save study.json")
       == CommandResult { exit_code: 3, stdout, stderr }
-    expect read_file("study.json") == Text(tunable_json)
+    expect read_file("study.json") == Text(base_json)
   })
 }
 
@@ -769,14 +774,14 @@ test "the winner is saved even if the reader goes away" with scenarios {
 
 test "a study that's saved over itself survives a crash or a failing disk" with scenarios {
   with_tunable(() => {
-    write_file("study.json", tunable_json.replace(`"seconds": 60`, `"seconds": 1`))
+    write_file("study.json", base_json.replace(`"seconds": 60`, `"seconds": 1`))
     scenarios.check_all_or_nothing("tune study.json -g burst --vary max_watts=1 --save study.json")
   })
 }
 
 test "two runs that save to one file at once leave one of their studies, whole" with scenarios {
   with_tunable(() => {
-    write_file("study.json", tunable_json.replace(`"seconds": 60`, `"seconds": 1`))
+    write_file("study.json", base_json.replace(`"seconds": 60`, `"seconds": 1`))
     scenarios.check_concurrent(
       "tune study.json -g burst --vary max_watts=1 --save tuned.json",
       "tune study.json -g steady --vary max_watts=1 --save tuned.json",
@@ -811,9 +816,9 @@ type Fate =
   | undone        // The new study was written already, and only had to be renamed.
   | made_after    // `tune` had already saved.
 
-// Just before one of the command's file operations, replaces the study with `edited`, which has a
+// Just before one of the command's file operations, replaces the study with `changed`, which has a
 // limit of 38 °C, or else removes it. Returns none if the command has fewer operations than that.
-fn fate_of_change(command: Str, original: Str, edited: Text?, operation: Int) -> Fate? {
+fn fate_of_change(command: Str, original: Str, changed: Text?, operation: Int) -> Fate? {
   write_file("study.json", original)
   (answered, found) = sim.pause_at_file_operation(
     operation,
@@ -822,7 +827,7 @@ fn fate_of_change(command: Str, original: Str, edited: Text?, operation: Int) ->
     _ => {
       had_saved = read_file("study.json") != Text(original)
       had_drafted = scenarios.count_files_containing("burst-tuned") > 0
-      if edited is some(text) { write_file("study.json", text) } else { remove_file("study.json") }
+      if changed is some(text) { write_file("study.json", text) } else { remove_file("study.json") }
       (had_saved, had_drafted)
     },
   )
@@ -830,17 +835,17 @@ fn fate_of_change(command: Str, original: Str, edited: Text?, operation: Int) ->
   (had_saved, had_drafted) = try found
   left = read_file("study.json")
   if had_saved {
-    expect answered.exit_code == 0 and left == edited
+    expect answered.exit_code == 0 and left == changed
     return :made_after
   }
 
   if answered.exit_code == 3 {
     expect answered.stdout.contains("\nRecommended: ") and answered.stderr == study_changed
-    expect left == edited
+    expect left == changed
     return :kept
   }
 
-  if edited is none and answered.exit_code == 2 and left is none { return :read_by_tune }
+  if changed is none and answered.exit_code == 2 and left is none { return :read_by_tune }
   expect answered.exit_code == 0
   if answered.stdout.contains("a case limit of 38 °C") {
     expect study.parse(left else "").handset.case_limit_c == 38.0
@@ -860,14 +865,14 @@ test "at whatever moment the study is changed or removed, only the save's last i
     ("link.json", "study.json"),
   )
 
-  original = tunable_json.replace(`"seconds": 60`, `"seconds": 1`)
+  original = base_json.replace(`"seconds": 60`, `"seconds": 1`)
   lowered = original.replace(`"case_limit_c": 39`, `"case_limit_c": 38`)
-  edited = each(some(lowered), none)
+  changed = each(some(lowered), none)
   with_tunable(() => {
     link_to_study("link.json")
     command = "tune {read_path} -g burst --vary max_watts=1 --save {saved_path}"
     var fates = List<Fate>()
-    while fate_of_change(command, original, edited, fates.size + 1) is some(fate) {
+    while fate_of_change(command, original, changed, fates.size + 1) is some(fate) {
       fates.push(fate)
     }
 
@@ -884,7 +889,7 @@ test "two tunings that save over one study, however they overlap, lose neither w
     with scenarios {
   saved_path = each("study.json", "link.json")
   with_tunable(() => {
-    write_file("study.json", tunable_json.replace(`"seconds": 60`, `"seconds": 1`))
+    write_file("study.json", base_json.replace(`"seconds": 60`, `"seconds": 1`))
     link_to_study("link.json")
     scenarios.check_concurrent(
       "tune study.json -g burst --vary max_watts=1 --save {saved_path}",
@@ -934,7 +939,7 @@ test "a study that nobody changed is saved over, by another path" with scenarios
   })
 }
 
-// The handset and the game of tunable.json, with three more scenarios.
+// The handset and the game of base.json, with three more scenarios.
 fn four_scenarios() -> Study {
   more = json.decode_strict<Map<Text, Scenario>>(`
     {
@@ -943,7 +948,7 @@ fn four_scenarios() -> Study {
       "pocket": {"air_c": 28, "phases": [{"seconds": 10}]}
     }
     `)
-  var studied = study.parse(tunable_json)
+  var studied = study.parse(base_json)
   for name, scenario in more { studied.scenarios[name] = scenario }
   studied
 }

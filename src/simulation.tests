@@ -1,4 +1,4 @@
-import ./fixtures { tiny_handset }
+import ./fixtures { steady_phase, tiny_handset }
 import ./handset { Level, Store, float_watts }
 import ./sensor { Sensor }
 import ./setups { Setup }
@@ -17,11 +17,6 @@ fn handset_with(computing: [Int], graphics: [Int]) -> Handset {
   handset.computing.levels = computing.map(speed => Level { speed, watts: 1 })
   handset.graphics.levels = graphics.map(speed => Level { speed, watts: 1 })
   handset
-}
-
-// A second of frames that are all alike.
-fn steady_second(fps: FrameRate, computing: Megacycles, graphics: Megacycles) -> Phase {
-  Phase { seconds: 1, fps, frames: [FrameWork { computing, graphics }] }
 }
 
 fn play(handset: Handset, governor: Governor, phases: Phases) -> Run {
@@ -45,9 +40,7 @@ test "a governor with no headroom finishes the same frames on less heat" {
 
 fn speeds_asked_for(headroom_percent: Percent, computing: Megacycles) -> List<Speed>? {
   handset = handset_with([1000, 1500, 1700], [420, 900])
-  play(handset, Governor { headroom_percent }, [
-    steady_second(60, computing, 3.5),
-  ]).seconds[0].speeds
+  play(handset, Governor { headroom_percent }, [steady_phase(60, computing, 3.5)]).seconds[0].speeds
 }
 
 test "a level that leaves just enough headroom is the one that's asked for" {
@@ -59,7 +52,7 @@ test "a level that leaves just enough headroom is the one that's asked for" {
 
 test "with no headroom, a game that starts between two decisions can stay late for good" {
   handset = handset_with([1000, 1500, 1700], [420, 900])
-  phases: Phases = [Phase { seconds: 1 }, Phase { ..steady_second(60, 25, 3.5), seconds: 60 }]
+  phases: Phases = [Phase { seconds: 1 }, steady_phase(60, 25, 3.5, seconds: 60)]
   between = play(handset, Governor { period_ms: 300, headroom_percent: 0 }, phases)
   expect between.outcome.frames.on_time == 0
 
@@ -71,9 +64,9 @@ test "with no headroom, a game that starts between two decisions can stay late f
 }
 
 test "headroom forgets a heavy frame at the end of the next second, even in a rest" {
-  light = steady_second(10, 1, 1)
+  light = steady_phase(10, 1, 1)
   quiet = each(light, Phase { seconds: 1 })
-  phases = [light, steady_second(10, 15, 7.5), quiet, quiet]
+  phases = [light, steady_phase(10, 15, 7.5), quiet, quiet]
   played = play(tiny_handset(), Governor { headroom_percent: 0 }, phases)
   expect played.seconds.filter_map(second => second.speeds)
     == [[100, 50, 0], [200, 100, 0], [200, 100, 0], [100, 50, 0]]
@@ -106,7 +99,7 @@ test "each processor asks for the lowest level that leaves its headroom for ever
   seconds: [(Playing, Nudge, Nudge); 2],
 ) {
   phases = seconds.map(
-    ((fps, computing, graphics)) => steady_second(
+    ((fps, computing, graphics)) => steady_phase(
       fps,
       near_limit(mhz[0], fps, computing, headroom_percent),
       near_limit(mhz[1], fps, graphics, headroom_percent),
@@ -130,7 +123,7 @@ test "at any rate, frames are on time exactly when megacycles times fps is at mo
   nudges: [Nudge; 2],
 ) {
   work = [0, 1].map(i => near_limit(mhz[i], fps, nudges[i]))
-  phases = [Phase { seconds: 1 }, steady_second(fps, work[0], work[1])]
+  phases = [Phase { seconds: 1 }, steady_phase(fps, work[0], work[1])]
   played = play(handset_with([mhz[0]], [mhz[1]]), Governor {}, phases)
   fits = [0, 1].all(i => work[i].units * fps <= mhz[i] * 1_000_000)
   expect played.outcome.frames.on_time == if fits { fps } else { 0 }
@@ -150,7 +143,7 @@ test "a load that every level can carry misses nothing, however the levels and t
   trip = Trip { sensor: "core", trip_c: 22.0, release_c: 21.0, throttled_watts: 0 }
 
   phases = rates.map(fps => {
-    steady_second(fps, near_limit(mhz[0], fps, 0), near_limit(mhz[1], fps, 0))
+    steady_phase(fps, near_limit(mhz[0], fps, 0), near_limit(mhz[1], fps, 0))
   })
 
   outcome = play(handset, Governor { period_ms: 10, zones: [:trip(trip)] }, phases).outcome
@@ -173,8 +166,8 @@ test "a long frame ends exactly when it should, whatever rates it outlasts" {
   phases = [
     Phase { seconds: 1, fps: 60, frames: [light, heavy] },
     Phase { seconds: 1 },
-    steady_second(7, 1, 0),
-    steady_second(30, 1, 0),
+    steady_phase(7, 1, 0),
+    steady_phase(30, 1, 0),
   ]
 
   // It ends just as the second frame at 30 fps arrives, so the first is drawn and not dropped.

@@ -64,7 +64,7 @@ test "$code" -eq 2
 grep -qF 'handset.links[200000]: an earlier link' err
 
 # 10,000 of 20,000 scenarios are named.
-sed '/"game"/,$d' "$(dirname "$0")/tunable.json" > many.json
+sed '/"game"/,$d' "$(dirname "$0")/base.json" > many.json
 awk 'BEGIN {
   for (i = 1; i <= 20000; i++)
     print "\"s" i "\": {\"air_c\": 25, \"phases\": [{\"seconds\": 1}]}" (i < 20000 ? "," : "}}")
@@ -75,7 +75,7 @@ test "$(grep -c '^s' out)" -eq 20000
 grep -q '^Overall (s2, s4, .*, s20000), ' out
 
 # As many combinations as tune takes, of which 1 + 2 + ... + 50 can't release.
-sed 's/"seconds": 60/"seconds": 5/' "$(dirname "$0")/tunable.json" > tunable.json
+sed 's/"seconds": 60/"seconds": 5/' "$(dirname "$0")/base.json" > tunable.json
 "$PROGRAM" tune tunable.json -g burst \
   --vary 'zones[0].trip_c=30.1:40:0.1' --vary 'zones[0].release_c=25.1:35:0.1' > out
 test "$(grep -c 'passes$' out)" -eq $((1 + 10000 - 1275))
