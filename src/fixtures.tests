@@ -1,7 +1,7 @@
 // The phone that most tests use, and its variants. Each variant says just how it differs.
 import ./governor { Governor }
 import ./handset { Handset, Level }
-import ./simulation { Scenario }
+import ./simulation { Phases, Scenario }
 import ./study { Study }
 import ./workload { FrameRate, FrameWork, Megacycles, Phase, Seconds }
 import ./zone { Pi }
@@ -26,6 +26,29 @@ pub fn steady_phase(
   seconds: Seconds = 1,
 ) -> Phase {
   Phase { seconds, fps, frames: [FrameWork { computing, graphics }] }
+}
+
+// A study with one governor, "g", and one scenario, "game", in air of 25 °C.
+pub fn game_study(handset: Handset, phases: Phases, governor: Governor = Governor {}) -> Study {
+  Study {
+    handset,
+    governors: Map.of_pairs([("g", governor)]),
+    scenarios: Map.of_pairs([("game", Scenario { air_c: 25.0, phases })]),
+  }
+}
+
+// The base phone with a limit of 44 °C, and speeds that a frame's work can fill exactly.
+pub fn round_handset() -> Handset {
+  var handset = base_study().handset
+  handset.case_limit_c = 44.0
+  handset.computing.levels = [
+    Level { speed: 1000, watts: 0.5 },
+    Level { speed: 1500, watts: 1 },
+    Level { speed: 1700, watts: 1.7 },
+  ]
+  handset.graphics.levels = [Level { speed: 420, watts: 0.7 }, Level { speed: 900, watts: 3 }]
+  handset.charging.levels = [Level { speed: 0, watts: 0 }]
+  handset
 }
 
 // The base phone, with numbers that are small enough to work out by hand.

@@ -5,21 +5,38 @@ import sim
 import server/scenarios {
   CommandResult, read_file, remove_file, run_command, start_command, write_file,
 }
-import ./fixtures { base_json, edited, tiny_study }
+import ./fixtures {
+  base_json, base_study, edited, game_study, round_handset, steady_phase, tiny_study,
+}
 import ./governor { Governor }
-import ./simulation { Scenario }
+import ./handset { Handset, Level, Panel, Part, Store }
+import ./simulation { Phases, Scenario }
+import ./workload { Phase }
 
 const tiny_report: Str = embed "../test/tiny.report"
 const round_report: Str = embed "../test/round.report"
 const example_json: Str = embed "../examples/ember.json"
 
-fn with_tool(scene: fn()) {
-  scenarios.run(main, autostart: false, files: [("tiny.json", study.format(tiny_study()))], scene)
+// Runs the scene on a machine whose one file, study.json, has this text.
+pub fn with_study(text: Str, scene: fn()) {
+  scenarios.run(main, autostart: false, files: [("study.json", Text(text))], scene)
+}
+
+pub fn write_study(studied: Study) { write_file("study.json", study.format(studied)) }
+
+pub fn refusal(message: Str) -> CommandResult {
+  CommandResult { exit_code: 2, stderr: "warmphone: {message}\n" }
+}
+
+pub fn trace_of(rows: [Str]) -> CommandResult {
+  header = "second,case_c,hottest_c,allowance_watts,heat_watts,"
+    + "computing_mhz,graphics_mhz,charging_mw,on_time,late,dropped"
+  CommandResult { stdout: "{header}\n{rows.join("\n")}\n" }
 }
 
 test "trace prints a row for each second" with scenarios {
-  with_tool(() => {
-    rows = run_command("trace tiny.json -g hot -s game").stdout.lines().map(row => Text(row))
+  with_study(study.format(tiny_study()), () => {
+    rows = run_command("trace study.json -g hot -s game").stdout.lines().map(row => Text(row))
     expect rows.size == 61
     expect rows[0].split(',').count() == 11
 
@@ -27,42 +44,35 @@ test "trace prints a row for each second" with scenarios {
     expect rows[60] == "60,39.05,42.51,6.000,2.270,200,100,0,10,0,0"
 
     // In the cover, it's on the way to 30 + 2.27 W * 5 °C/W.
-    covered = run_command("trace tiny.json -g hot -s game --cover").stdout
+    covered = run_command("trace study.json -g hot -s game --cover").stdout
     expect covered.lines()[60].starts_with("60,41.07,")
   })
 }
 
 test "a governor that's too hot only in the cover isn't recommended" with scenarios {
-  with_tool(() => {
-    expect run_command("compare tiny.json") == CommandResult { stdout: tiny_report }
+  with_study(study.format(tiny_study()), () => {
+    expect run_command("compare study.json") == CommandResult { stdout: tiny_report }
   })
 }
 
 test "with a higher limit the faster governor wins, and with a lower one nobody does"
     with scenarios {
-  with_tool(() => {
-    write_file(
-      "high.json",
-      edited(study.format(tiny_study()), `"case_limit_c": 40`, `"case_limit_c": 42`),
-    )
-    expect run_command("compare high.json").stdout.ends_with("\nRecommended: hot\n")
-    write_file(
-      "low.json",
-      edited(study.format(tiny_study()), `"case_limit_c": 40`, `"case_limit_c": 31`),
-    )
-    refused = run_command("compare low.json")
-    expect refused.exit_code == 1
-      and refused.stdout.ends_with("\nNo governor can be recommended.\n")
+  (limit_c, exit_code, advice) =
+    each((42.0, 0, "Recommended: hot"), (31.0, 1, "No governor can be recommended."))
+  var studied = tiny_study()
+  studied.handset.case_limit_c = limit_c
+  with_study(study.format(studied), () => {
+    answered = run_command("compare study.json")
+    expect Int(answered.exit_code) == exit_code and answered.stdout.ends_with("\n{advice}\n")
   })
 }
 
 test "a lone governor that shuts down isn't recommended, though its case stays cool"
     with scenarios {
-  with_tool(() => {
-    phase = `{"seconds": 5, "fps": 60, "frames": [{"computing": 25, "graphics": 7}]}`
-    fragile = round_study(`{"only": {}}`, [phase]).replace(`"shutdown_c": 110`, `"shutdown_c": 28`)
-    write_file("round.json", fragile)
-    refused = run_command("compare round.json")
+  var fragile = game_study(round_handset(), [steady_phase(60, 25, 7, seconds: 5)])
+  fragile.handset.shutdown_c = 28.0
+  with_study(study.format(fragile), () => {
+    refused = run_command("compare study.json")
     expect refused.exit_code == 1 and not refused.stdout.contains("too hot")
 
     // The hotter run is named. This early, the cold panel takes more heat than the air would.
@@ -73,136 +83,101 @@ test "a lone governor that shuts down isn't recommended, though its case stays c
 
 test "a case that starts over the limit fails, and a study with no frames has no share"
     with scenarios {
-  with_tool(() => {
-    rest = round_study(`{"only": {}}`, [`{"seconds": 1}`])
-    write_file("equal.json", rest.replace(`"air_c": 25`, `"air_c": 44`))
-    expect run_command("compare equal.json").stdout
-      .ends_with("-        0.00  safe\n\nRecommended: only\n")
-    write_file("over.json", rest.replace(`"air_c": 25`, `"air_c": 44.001`))
-    refused = run_command("compare over.json")
+  var rest = game_study(round_handset(), [Phase { seconds: 1 }])
+  rest.scenarios["game"].air_c = 44.0
+  with_study(study.format(rest), () => {
+    expect run_command("compare study.json").stdout
+      .ends_with("-        0.00  safe\n\nRecommended: g\n")
+    rest.scenarios["game"].air_c = 44.001
+    write_study(rest)
+    refused = run_command("compare study.json")
     expect refused.exit_code == 1 and refused.stdout.contains("44.1  too hot\n")
   })
 }
 
 test "a case that settles just at the limit is safe" with scenarios {
-  with_tool(() => {
-    // 1.95 W through 0.13 W/°C is a rise of 15 °C. The cover's panel cools better than the air.
-    write_file(
-      "level.json",
-      `
-        {"handset": {
-          "case_limit_c": 40, "shutdown_c": 110, "links": [], "sensors": {},
-          "stores": {"back": {"joules_per_c": 10, "air_watts_per_c": 0.13, "background_watts": 1.95, "is_case": true}},
-          "cover": {"back": {"joules_per_c": 1, "contact_watts_per_c": 1, "air_watts_per_c": 1}},
-          "computing": PART, "graphics": PART, "charging": PART
-        },
-        "governors": {"only": {}},
-        "scenarios": {"rest": {"air_c": 25, "phases": [{"seconds": 3600}]}}}
-        `.replace("PART", `{"store": "back", "levels": [{"speed": 0, "watts": 0}]}`),
-    )
-    report = run_command("compare level.json").stdout
-    expect report.contains(" 40.0\n") and report.ends_with("\nRecommended: only\n")
-    expect not run_command("timeline level.json -s rest").stdout.contains("!\n")
+  // The phone is just a back. 1.95 W through 0.13 W/°C is a rise of 15 °C, from air of 25 °C.
+  back = Store { joules_per_c: 10.0, air_watts_per_c: 0.13, background_watts: 1.95, is_case: true }
+  idle = Part { store: "back", levels: [Level { speed: 0, watts: 0 }] }
+  cooler_than_air = Panel { joules_per_c: 1.0, contact_watts_per_c: 1.0, air_watts_per_c: 1.0 }
+  handset = Handset {
+    ..base_study().handset,
+    case_limit_c: 40.0,
+    stores: Map.of_pairs([("back", back)]),
+    links: [],
+    cover: Map.of_pairs([("back", cooler_than_air)]),
+    computing: idle,
+    graphics: idle,
+    charging: idle,
+  }
+
+  with_study(study.format(game_study(handset, [Phase { seconds: 3600 }])), () => {
+    report = run_command("compare study.json").stdout
+    expect report.contains(" 40.0\n") and report.ends_with("\nRecommended: g\n")
+    expect not run_command("timeline study.json -s game").stdout.contains("!\n")
   })
 }
 
 test "the timeline shows the limit broken only in the cover" with scenarios {
-  with_tool(() => {
-    expect not run_command("timeline tiny.json -s game").stdout.contains("!!")
-    covered = run_command("timeline tiny.json -s game --cover").stdout
+  with_study(study.format(tiny_study()), () => {
+    expect not run_command("timeline study.json -s game").stdout.contains("!!")
+    covered = run_command("timeline study.json -s game --cover").stdout
     expect covered.starts_with("game, cover: 60 s") and covered.contains("█!!")
     expect covered.contains("a case at 30 to 40 °C")
   })
 }
 
 test "a name can't send control characters to the terminal" with scenarios {
-  with_tool(() => {
-    write_file(
-      "odd.json",
-      study.format(tiny_study()).replace("cool", `c\u001bl`).replace("rest", `r\u001bt`),
-    )
-    answered = run_command("compare odd.json")
+  tiny_json = study.format(tiny_study())
+  with_study(edited(edited(tiny_json, `"cool"`, `"c\u001bl"`), `"rest"`, `"r\u001bt"`), () => {
+    answered = run_command("compare study.json")
     expect answered.exit_code == 0 and not answered.stdout.contains("\u{1b}")
-    named = run_command("compare odd.json -s r\u{1b}t")
+    named = run_command("compare study.json -s r\u{1b}t")
     expect named.stdout.contains("Overall (r") and not named.stdout.contains("\u{1b}")
-    write_file("odd.json", study.format(tiny_study()).replace(`"hot"`, `"h\u001bt"`))
-    warned = run_command("compare odd.json -s rest")
+    write_file("study.json", edited(tiny_json, `"hot"`, `"h\u001bt"`))
+    warned = run_command("compare study.json -s rest")
     expect warned.stdout.contains("t is ruled out") and not warned.stdout.contains("\u{1b}")
   })
 }
 
 test "a wrong file or name exits with 2" with scenarios {
-  with_tool(() => {
-    expect run_command("trace x -g hot -s game")
-      == CommandResult { exit_code: 2, stderr: "warmphone: \"x\": no such file or folder\n" }
-    expect run_command("trace tiny.json -g warm -s game") == CommandResult {
-      exit_code: 2,
-      stderr: "warmphone: there's no governor named \"warm\", only hot, cool\n",
-    }
-
-    expect run_command("trace tiny.json -g hot -s nap").exit_code == 2
+  with_study(study.format(tiny_study()), () => {
+    expect run_command("trace x -g hot -s game") == refusal(`"x": no such file or folder`)
+    expect run_command("trace study.json -g warm -s game")
+      == refusal(`there's no governor named "warm", only hot, cool`)
+    expect run_command("trace study.json -g hot -s nap").exit_code == 2
   })
 }
 
 test "a reader that goes away ends the tool with 141" with scenarios {
-  with_tool(() => {
-    process = start_command("trace tiny.json -g hot -s game")
+  with_study(study.format(tiny_study()), () => {
+    process = start_command("trace study.json -g hot -s game")
     process.close_output()
     expect process.wait_for_exit(1m) == 141
   })
 }
 
-// A study with one scenario, whose processors have round speeds.
-fn round_study(governors: Str, phases: [Str]) -> Text {
-  `
-    {"handset": {
-      "case_limit_c": 44, "shutdown_c": 110, "sensors": {},
-      "stores": {"chip": {"joules_per_c": 0.5}, "back": {"joules_per_c": 2, "air_watts_per_c": 0.25, "is_case": true}},
-      "links": [{"from": "chip", "to": "back", "watts_per_c": 0.5}],
-      "cover": {"back": {"joules_per_c": 1, "contact_watts_per_c": 0.5, "air_watts_per_c": 0.25}},
-      "computing": {"store": "chip", "levels": [{"speed": 1000, "watts": 0.5}, {"speed": 1500, "watts": 1}, {"speed": 1700, "watts": 1.7}]},
-      "graphics": {"store": "chip", "levels": [{"speed": 420, "watts": 0.7}, {"speed": 900, "watts": 3}]},
-      "charging": {"store": "back", "levels": [{"speed": 0, "watts": 0}]}
-    },
-    "governors": GOVERNORS,
-    "scenarios": {"game": {"air_c": 25, "phases": [PHASES]}}}
-    `
-    .replace("GOVERNORS", governors)
-    .replace("PHASES", phases.join(", "))
-}
-
-fn trace_of(rows: [Str]) -> CommandResult {
-  header = "second,case_c,hottest_c,allowance_watts,heat_watts,"
-    + "computing_mhz,graphics_mhz,charging_mw,on_time,late,dropped"
-  CommandResult { stdout: "{header}\n{rows.join("\n")}\n" }
-}
-
-fn expect_trace(governor: Str, phases: [Str], rows: [Str]) {
-  with_tool(() => {
-    write_file("round.json", round_study(`{"g": ` + governor + "}", phases))
-    expect run_command("trace round.json --governor g --scenario game") == trace_of(rows)
+fn expect_trace(governor: Governor, phases: Phases, rows: [Str]) {
+  with_study(study.format(game_study(round_handset(), phases, governor)), () => {
+    expect run_command("trace study.json --governor g --scenario game") == trace_of(rows)
   })
 }
 
 test "a level that is just fast enough shows every frame on time" with scenarios {
-  expect_trace(
-    `{}`,
-    phases: [`{"seconds": 2, "fps": 60, "frames": [{"computing": 17, "graphics": 15}]}`],
-    rows: [
-      "1,25.66,30.26,4.700,4.020,1700,900,0,60,0,0",
-      "2,26.87,32.86,4.700,4.020,1700,900,0,60,0,0",
-    ],
-  )
+  expect_trace(Governor {}, phases: [steady_phase(60, 17, 15, seconds: 2)], rows: [
+    "1,25.66,30.26,4.700,4.020,1700,900,0,60,0,0",
+    "2,26.87,32.86,4.700,4.020,1700,900,0,60,0,0",
+  ])
 }
 
 test "just enough speed is enough at 30 and 120 fps, and after a rest" with scenarios {
   expect_trace(
-    `{"max_watts": 1.7}`,
+    Governor { max_watts: 1.7 },
     phases: [
-      `{"seconds": 1, "fps": 30, "frames": [{"computing": 50, "graphics": 14}]}`,
-      `{"seconds": 1}`,
-      `{"seconds": 1, "fps": 120, "frames": [{"computing": 12.5, "graphics": 3.5}]}`,
-      `{"seconds": 1, "fps": 60, "frames": [{"computing": 24.9996, "graphics": 4.2}]}`,
+      steady_phase(30, 50, 14),
+      Phase { seconds: 1 },
+      steady_phase(120, 12.5, 3.5),
+      steady_phase(60, 24.9996, 4.2),
     ],
     rows: [
       "1,25.28,27.22,1.700,1.700,1500,420,0,30,0,0",
@@ -214,20 +189,16 @@ test "just enough speed is enough at 30 and 120 fps, and after a rest" with scen
 }
 
 test "one cycle more makes every frame late" with scenarios {
-  expect_trace(
-    `{}`,
-    phases: [`{"seconds": 2, "fps": 60, "frames": [{"computing": 17, "graphics": 15.000001}]}`],
-    rows: [
-      "1,25.66,30.26,4.700,4.020,1700,900,0,0,59,0",
-      "2,26.87,32.86,4.700,4.020,1700,900,0,0,60,1",
-    ],
-  )
+  expect_trace(Governor {}, phases: [steady_phase(60, 17, 15.000001, seconds: 2)], rows: [
+    "1,25.66,30.26,4.700,4.020,1700,900,0,0,59,0",
+    "2,26.87,32.86,4.700,4.020,1700,900,0,0,60,1",
+  ])
 }
 
 test "with no headroom, a level that is just fast enough is chosen, and keeps up" with scenarios {
   expect_trace(
-    `{"headroom_percent": 0}`,
-    phases: [`{"seconds": 2, "fps": 60, "frames": [{"computing": 25, "graphics": 7}]}`],
+    Governor { headroom_percent: 0 },
+    phases: [steady_phase(60, 25, 7, seconds: 2)],
     rows: [
       "1,25.28,27.22,4.700,1.700,1500,420,0,60,0,0",
       "2,25.79,28.33,4.700,1.700,1500,420,0,60,0,0",
@@ -237,11 +208,8 @@ test "with no headroom, a level that is just fast enough is chosen, and keeps up
 
 test "headroom is added before anything is rounded" with scenarios {
   expect_trace(
-    `{"headroom_percent": 5}`,
-    phases: [
-      `{"seconds": 1, "fps": 60, "frames": [{"computing": 23.808, "graphics": 3.5}]}`,
-      `{"seconds": 1, "fps": 60, "frames": [{"computing": 23.81, "graphics": 3.5}]}`,
-    ],
+    Governor { headroom_percent: 5 },
+    phases: [steady_phase(60, 23.808, 3.5), steady_phase(60, 23.81, 3.5)],
     rows: [
       "1,25.22,26.70,4.700,1.302,1500,420,0,60,0,0",
       "2,25.68,28.17,4.700,1.779,1700,420,0,60,0,0",
@@ -250,11 +218,11 @@ test "headroom is added before anything is rounded" with scenarios {
 }
 
 test "a governor that is just fast enough can be recommended" with scenarios {
-  with_tool(() => {
-    governors = `{"capped": {"max_watts": 1.7}, "flat-out": {}}`
-    phase = `{"seconds": 5, "fps": 60, "frames": [{"computing": 25, "graphics": 7}]}`
-    write_file("round.json", round_study(governors, [phase]))
-    expect run_command("compare round.json") == CommandResult { stdout: round_report }
+  var studied = game_study(round_handset(), [steady_phase(60, 25, 7, seconds: 5)])
+  studied.governors =
+    Map.of_pairs([("capped", Governor { max_watts: 1.7 }), ("flat-out", Governor {})])
+  with_study(study.format(studied), () => {
+    expect run_command("compare study.json") == CommandResult { stdout: round_report }
   })
 }
 
@@ -290,16 +258,14 @@ fn wired_study(
 }
 
 fn expect_every_command_refuses(study_json: Str, message: Str) {
-  with_tool(() => {
-    write_file("study.json", study_json)
+  with_study(study_json, () => {
     for command in [
       "compare study.json",
       "timeline study.json --scenario game",
       "trace study.json --governor g --scenario game",
       "tune study.json --governor g --vary max_watts=1",
     ] {
-      expect run_command(command)
-        == CommandResult { exit_code: 2, stderr: "warmphone: {message}\n" }
+      expect run_command(command) == refusal(message)
     }
   })
 }
@@ -421,7 +387,7 @@ test "the example is refused with a backlight that isn't linked" with scenarios 
 }
 
 test "a link of 0, links that are written backward and a lone store are accepted" with scenarios {
-  with_tool(() => {
+  with_study(base_json, () => {
     links = [("back", "board", 0.5), ("chip", "back", 0.0), ("board", "chip", 0.4)]
     stores = [`"board": {"joules_per_c": 1}`, `"room": {"joules_per_c": 1, "air_watts_per_c": 1}`]
     write_file("study.json", wired_study(links, stores))
@@ -434,7 +400,7 @@ test "a link of 0, links that are written backward and a lone store are accepted
 }
 
 test "a phone in two pieces that each have a part and a case is accepted" with scenarios {
-  with_tool(() => {
+  with_study(base_json, () => {
     lid = `"lid": {"joules_per_c": 1.5, "air_watts_per_c": 0.2, "is_case": true}`
     write_file("study.json", wired_study([("chip", "back", 0.5)], [lid], graphics_store: "lid"))
     expect run_command("trace study.json --governor g --scenario game --cover") == trace_of([
@@ -447,7 +413,7 @@ test "a phone in two pieces that each have a part and a case is accepted" with s
 
 test "a ring, joined background heat, a lone store and a panel that cools are accepted"
     with scenarios {
-  with_tool(() => {
+  with_study(base_json, () => {
     stores = `
       "backlight": {"joules_per_c": 1, "background_watts": 0.3},
       "rim": {"joules_per_c": 1, "air_watts_per_c": 0.001},
@@ -501,7 +467,7 @@ fn stutter(seconds: Int, fps: Int, cycle: Int) -> Text {
 }
 
 test "a second's bar is full with one late frame in a hundred, and not with two" with scenarios {
-  with_tool(() => {
+  with_study(base_json, () => {
     phases: List<Str> = [
       `{"seconds": 1, "fps": 100, "frames": [{"computing": 2, "graphics": 1}]}`,
       stutter(seconds: 1, fps: 100, cycle: 100),
@@ -527,7 +493,7 @@ test "a second's bar is full with one late frame in a hundred, and not with two"
 }
 
 test "a column of two seconds is full at 99% of its frames, and not at 98.75%" with scenarios {
-  with_tool(() => {
+  with_study(base_json, () => {
     phases: List<Str> = [
       stutter(seconds: 20, fps: 50, cycle: 100),
       stutter(seconds: 20, fps: 50, cycle: 50),
@@ -549,18 +515,10 @@ test "a column of two seconds is full at 99% of its frames, and not at 98.75%" w
   })
 }
 
-fn with_tunable(scene: fn()) {
-  scenarios.run(main, autostart: false, files: [("study.json", Text(base_json))], scene)
-}
-
 fn tune_with(options: Str) -> CommandResult { run_command("tune study.json {options}") }
 
-fn refusal(message: Str) -> CommandResult {
-  CommandResult { exit_code: 2, stderr: "warmphone: {message}\n" }
-}
-
 test "tune recommends the best combination that's safe" with scenarios {
-  with_tunable(() => {
+  with_study(base_json, () => {
     stdout = """
       Tuning steady, with a case limit of 39 °C, a margin of 0 °C and a minimum charge of 0 Wh
         try    zones[0].watts_per_c  zones[0].target_c  missed frames  share  charged Wh  peak case °C
@@ -584,7 +542,7 @@ test "tune recommends the best combination that's safe" with scenarios {
 }
 
 test "tune skips a combination that can't release" with scenarios {
-  with_tunable(() => {
+  with_study(base_json, () => {
     stdout = """
       Tuning burst, with a case limit of 39 °C, a margin of 0 °C and a minimum charge of 0 Wh
         try    zones[0].trip_c  zones[0].release_c  missed frames  share  charged Wh  peak case °C
@@ -605,7 +563,7 @@ test "tune skips a combination that can't release" with scenarios {
 }
 
 test "a tie goes to the governor as given" with scenarios {
-  with_tunable(() => {
+  with_study(base_json, () => {
     stdout = """
       Tuning steady, with a case limit of 39 °C, a margin of 0 °C and a minimum charge of 0 Wh
         try    max_watts  period_ms  missed frames   share  charged Wh  peak case °C
@@ -622,7 +580,7 @@ test "a tie goes to the governor as given" with scenarios {
 }
 
 test "a wrong governor, setting or value for tune exits with 2" with scenarios {
-  with_tunable(() => {
+  with_study(base_json, () => {
     expect tune_with("-g burst --vary period_ms=100:200:25")
       == refusal("--vary period_ms=125: must be a multiple of 10")
     expect tune_with("-g burst --vary zones[0].target_c=36,37") == refusal(
@@ -638,7 +596,7 @@ test "a wrong governor, setting or value for tune exits with 2" with scenarios {
 }
 
 test "the name of the governor that's tuned can't send control characters either" with scenarios {
-  with_tunable(() => {
+  with_study(base_json, () => {
     write_file("study.json", base_json.replace("steady", `s\u001by`))
     answered = tune_with("-g s\u{1b}y --vary period_ms=100")
     expect answered.stdout.ends_with("y as given\n") and not answered.stdout.contains("\u{1b}")
@@ -646,7 +604,7 @@ test "the name of the governor that's tuned can't send control characters either
 }
 
 test "a try has to keep the margin and charge enough" with scenarios {
-  with_tunable(() => {
+  with_study(base_json, () => {
     stdout = """
       Tuning steady, with a case limit of 39 °C, a margin of 0.5 °C and a minimum charge of 0.12 Wh
         try    zones[0].target_c  missed frames  share  charged Wh  peak case °C
@@ -668,7 +626,7 @@ test "a try has to keep the margin and charge enough" with scenarios {
 }
 
 test "if no try passes, tune exits with 1" with scenarios {
-  with_tunable(() => {
+  with_study(base_json, () => {
     stdout = """
       Tuning burst, with a case limit of 39 °C, a margin of 2.5 °C and a minimum charge of 0 Wh
         try    zones[0].trip_c  missed frames  share  charged Wh  peak case °C
@@ -686,7 +644,7 @@ test "if no try passes, tune exits with 1" with scenarios {
 
 test "a margin or a charge that's negative or unreadable is refused" with scenarios {
   option = each("--margin", "--charge")
-  with_tunable(() => {
+  with_study(base_json, () => {
     expect tune_with("-g burst --vary max_watts=1 {option} -0.001")
       == refusal("{option}: can't be negative")
     expect tune_with("-g burst --vary max_watts=1 {option} NaN")
@@ -698,7 +656,7 @@ const tune_burst = "-g burst --vary zones[0].trip_c=36:40:1.5 --vary zones[0].re
 
 test "the saved study has the winner as its last governor" with scenarios {
   file = each("tuned.json", "study.json", "older.json")
-  with_tunable(() => {
+  with_study(base_json, () => {
     write_file("older.json", "something else")
     unsaved = tune_with(tune_burst)
     expect tune_with("{tune_burst} --save {file}") == unsaved
@@ -731,7 +689,7 @@ test "the saved study has the winner as its last governor" with scenarios {
 
 test "an older governor of the winner's name is left out, and the given one can be saved"
     with scenarios {
-  with_tunable(() => {
+  with_study(base_json, () => {
     before = study.parse(base_json)
     write_file("study.json", base_json.replace(`"steady":`, `"burst-tuned": {}, "steady":`))
     expect tune_with("-g burst --vary period_ms=100 --save study.json").exit_code == 0
@@ -743,7 +701,7 @@ test "an older governor of the winner's name is left out, and the given one can 
 
 test "with no winner or a refusal, nothing is saved" with scenarios {
   (option, exit_code) = each(("--margin 9", 1), ("--charge 9", 1), ("--vary period_ms=5", 2))
-  with_tunable(() => {
+  with_study(base_json, () => {
     for file in ["study.json", "new.json"] {
       expect Int(tune_with("{tune_burst} {option} --save {file}").exit_code) == exit_code
     }
@@ -754,7 +712,7 @@ test "with no winner or a refusal, nothing is saved" with scenarios {
 
 test "if the disk is full, the study stays as it was, and the results are still printed"
     with scenarios {
-  with_tunable(() => {
+  with_study(base_json, () => {
     stdout = tune_with(tune_burst).stdout
     scenarios.main_host().edit_disk(disk => disk.free_bytes = 100)
     stderr = "warmphone: the study wasn't saved: \"study.json\": the disk is full\n"
@@ -765,7 +723,7 @@ test "if the disk is full, the study stays as it was, and the results are still 
 }
 
 test "the winner is saved even if the reader goes away" with scenarios {
-  with_tunable(() => {
+  with_study(base_json, () => {
     process = start_command("tune study.json {tune_burst} --save tuned.json")
     process.close_output()
     expect process.wait_for_exit(1m) == 141 and read_file("tuned.json") is not none
@@ -773,14 +731,14 @@ test "the winner is saved even if the reader goes away" with scenarios {
 }
 
 test "a study that's saved over itself survives a crash or a failing disk" with scenarios {
-  with_tunable(() => {
+  with_study(base_json, () => {
     write_file("study.json", base_json.replace(`"seconds": 60`, `"seconds": 1`))
     scenarios.check_all_or_nothing("tune study.json -g burst --vary max_watts=1 --save study.json")
   })
 }
 
 test "two runs that save to one file at once leave one of their studies, whole" with scenarios {
-  with_tunable(() => {
+  with_study(base_json, () => {
     write_file("study.json", base_json.replace(`"seconds": 60`, `"seconds": 1`))
     scenarios.check_concurrent(
       "tune study.json -g burst --vary max_watts=1 --save tuned.json",
@@ -793,7 +751,7 @@ const study_changed = "warmphone: the study changed after it was read, so nothin
 
 test "of two tunings that read the same study, one saves and the other says that it didn't"
     with scenarios {
-  with_tunable(() => {
+  with_study(base_json, () => {
     names = ["burst", "steady"]
     commands = names.map(name => "tune study.json -g {name} --vary max_watts=3,4")
     unsaved = commands.map(command => run_command(command).stdout)
@@ -868,7 +826,7 @@ test "at whatever moment the study is changed or removed, only the save's last i
   original = base_json.replace(`"seconds": 60`, `"seconds": 1`)
   lowered = original.replace(`"case_limit_c": 39`, `"case_limit_c": 38`)
   changed = each(some(lowered), none)
-  with_tunable(() => {
+  with_study(base_json, () => {
     link_to_study("link.json")
     command = "tune {read_path} -g burst --vary max_watts=1 --save {saved_path}"
     var fates = List<Fate>()
@@ -888,7 +846,7 @@ fn link_to_study(path: Path) {
 test "two tunings that save over one study, however they overlap, lose neither winner unsaid"
     with scenarios {
   saved_path = each("study.json", "link.json")
-  with_tunable(() => {
+  with_study(base_json, () => {
     write_file("study.json", base_json.replace(`"seconds": 60`, `"seconds": 1`))
     link_to_study("link.json")
     scenarios.check_concurrent(
@@ -900,7 +858,7 @@ test "two tunings that save over one study, however they overlap, lose neither w
 }
 
 test "a study that nobody changed is saved over, by another path" with scenarios {
-  with_tunable(() => {
+  with_study(base_json, () => {
     tuned = """
       Tuning steady, with a case limit of 39 °C, a margin of 0 °C and a minimum charge of 0 Wh
         try    zones[0].target_c  missed frames  share  charged Wh  peak case °C
@@ -951,10 +909,6 @@ fn four_scenarios() -> Study {
   var studied = study.parse(base_json)
   for name, scenario in more { studied.scenarios[name] = scenario }
   studied
-}
-
-fn with_study(studied: Study, scene: fn()) {
-  scenarios.run(main, autostart: false, files: [("study.json", study.format(studied))], scene)
 }
 
 fn compare_with(options: Str) -> CommandResult { run_command("compare study.json {options}") }
@@ -1016,7 +970,7 @@ const pocket_tables = """
   """
 
 test "compare shows one named scenario, and recommends the governor that suits it" with scenarios {
-  with_study(four_scenarios(), () => {
+  with_study(study.format(four_scenarios()), () => {
     stdout = camera_tables + """
       Overall (camera), with a case limit of 39 °C
         governor  missed frames  share  charged Wh
@@ -1031,7 +985,7 @@ test "compare shows one named scenario, and recommends the governor that suits i
 }
 
 test "named scenarios come in the study's order, and a repeated name counts once" with scenarios {
-  with_study(four_scenarios(), () => {
+  with_study(study.format(four_scenarios()), () => {
     stdout = game_tables + reading_tables + """
       Overall (game, reading), with a case limit of 39 °C
         governor  missed frames  share  charged Wh
@@ -1046,7 +1000,7 @@ test "named scenarios come in the study's order, and a repeated name counts once
 }
 
 test "a tie in the named scenario goes to the first governor" with scenarios {
-  with_study(four_scenarios(), () => {
+  with_study(study.format(four_scenarios()), () => {
     stdout = reading_tables + """
       Overall (reading), with a case limit of 39 °C
         governor  missed frames  share  charged Wh
@@ -1061,7 +1015,7 @@ test "a tie in the named scenario goes to the first governor" with scenarios {
 }
 
 test "a named scenario with no frames has no share" with scenarios {
-  with_study(four_scenarios(), () => {
+  with_study(study.format(four_scenarios()), () => {
     stdout = pocket_tables + """
       Overall (pocket), with a case limit of 39 °C
         governor  missed frames  share  charged Wh
@@ -1077,7 +1031,7 @@ test "a named scenario with no frames has no share" with scenarios {
 
 test "a governor's failures are counted among the named scenarios' runs" with scenarios {
   studied = four_scenarios().with_last_governor("flat-out", Governor {})
-  with_study(studied, () => {
+  with_study(study.format(studied), () => {
     stdout = """
       game, open air
         governor  on time  late  dropped  charged Wh  swings  ripple °C  peak case °C
@@ -1107,7 +1061,7 @@ test "a governor's failures are counted among the named scenarios' runs" with sc
 test "with named scenarios and nothing to recommend, compare exits with 1" with scenarios {
   governors =
     json.decode_strict<Map<Text, Governor>>(`{"flat-out": {}, "capped": {"max_watts": 5}}`)
-  with_study(Study { ..four_scenarios(), governors }, () => {
+  with_study(study.format(Study { ..four_scenarios(), governors }), () => {
     stdout = """
       game, open air
         governor  on time  late  dropped  charged Wh  swings  ripple °C  peak case °C
@@ -1142,7 +1096,7 @@ test "with named scenarios and nothing to recommend, compare exits with 1" with 
 }
 
 test "naming every scenario is the same as naming none" with scenarios {
-  with_study(four_scenarios(), () => {
+  with_study(study.format(four_scenarios()), () => {
     stdout = game_tables + camera_tables + reading_tables + pocket_tables + """
       Overall, with a case limit of 39 °C
         governor  missed frames  share  charged Wh
@@ -1158,7 +1112,7 @@ test "naming every scenario is the same as naming none" with scenarios {
 }
 
 test "compare refuses a scenario that the study doesn't have, as timeline does" with scenarios {
-  with_study(four_scenarios(), () => {
+  with_study(study.format(four_scenarios()), () => {
     refused = refusal(`there's no scenario named "Camera", only game, camera, reading, pocket`)
     expect compare_with("-s game -s Camera") == refused
     expect compare_with("-s Camera -s game -s nap") == refused
@@ -1170,7 +1124,7 @@ test "compare refuses a scenario that the study doesn't have, as timeline does" 
 fn with_flat_out(order: [Str], scene: fn()) {
   studied = four_scenarios().with_last_governor("flat-out", Governor {})
   governors = Map.of(order, name => (Text(name), copy studied.governor(name)))
-  with_study(Study { ..studied, governors }, scene)
+  with_study(study.format(Study { ..studied, governors }), scene)
 }
 
 const flat_out_ruled_out =
@@ -1226,7 +1180,7 @@ test "all that look safe and aren't are ruled out in the study's order, wherever
     ("rash", Governor { max_watts: 4 }),
   ])
 
-  with_study(studied, () => {
+  with_study(study.format(studied), () => {
     stdout = """
       camera, open air
         governor  on time  late  dropped  charged Wh  swings  ripple °C  peak case °C
