@@ -51,6 +51,14 @@ pub fn round_handset() -> Handset {
   handset
 }
 
+// The round phone with one level for each part, so that a governor has nothing to decide.
+pub fn one_speed_handset() -> Handset {
+  var handset = round_handset()
+  handset.computing.levels = [Level { speed: 1000, watts: 1.3 }]
+  handset.graphics.levels = [Level { speed: 500, watts: 2 }]
+  handset
+}
+
 // The base phone, with numbers that are small enough to work out by hand.
 pub fn tiny_handset() -> Handset {
   var handset = base_study().handset

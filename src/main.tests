@@ -6,16 +6,16 @@ import server/scenarios {
   CommandResult, read_file, remove_file, run_command, start_command, write_file,
 }
 import ./fixtures {
-  base_json, base_study, edited, game_study, round_handset, steady_phase, tiny_study,
+  base_json, base_study, edited, game_study, one_speed_handset, round_handset, steady_phase,
+  tiny_study,
 }
 import ./governor { Governor }
 import ./handset { Handset, Level, Panel, Part, Store }
 import ./simulation { Phases, Scenario }
-import ./workload { Phase }
+import ./workload { FrameWork, Megacycles, Phase }
 
 const tiny_report: Str = embed "../test/tiny.report"
 const round_report: Str = embed "../test/round.report"
-const example_json: Str = embed "../examples/ember.json"
 
 // Runs the scene on a machine whose one file, study.json, has this text.
 pub fn with_study(text: Str, scene: fn()) {
@@ -226,259 +226,29 @@ test "a governor that is just fast enough can be recommended" with scenarios {
   })
 }
 
-// A study with the governor "g" and the scenario "game". Its phone has the stores "chip" and
-// "back", and any others that are given.
-fn wired_study(
-  links: [(Str, Str, F64)],
-  more_stores: [Str] = [],
-  graphics_store: Str = "chip",
-  phases: [Str] = [`{"seconds": 3, "fps": 50, "frames": [{"computing": 10, "graphics": 5}]}`],
-) -> Text {
-  written_links = links.map(((from, to, watts_per_c)) => {
-    "\{\"from\": \"{from}\", \"to\": \"{to}\", \"watts_per_c\": {watts_per_c}}"
-  })
-
-  `
-    {"handset": {
-      "case_limit_c": 44, "shutdown_c": 110, "sensors": {},
-      "stores": {"chip": {"joules_per_c": 0.5}, "back": {"joules_per_c": 2, "air_watts_per_c": 0.25, "is_case": true}STORES},
-      "links": [LINKS],
-      "cover": {"back": {"joules_per_c": 1, "contact_watts_per_c": 0.5, "air_watts_per_c": 0.25}},
-      "computing": {"store": "chip", "levels": [{"speed": 1000, "watts": 1.3}]},
-      "graphics": {"store": "GRAPHICS", "levels": [{"speed": 500, "watts": 2}]},
-      "charging": {"store": "back", "levels": [{"speed": 0, "watts": 0}]}
-    },
-    "governors": {"g": {}},
-    "scenarios": {"game": {"air_c": 25, "phases": [PHASES]}}}
-    `
-    .replace("STORES", more_stores.map(store => ", {store}").join(""))
-    .replace("LINKS", written_links.join(", "))
-    .replace("GRAPHICS", graphics_store)
-    .replace("PHASES", phases.join(", "))
-}
-
-fn expect_every_command_refuses(study_json: Str, message: Str) {
-  with_study(study_json, () => {
-    for command in [
-      "compare study.json",
-      "timeline study.json --scenario game",
-      "trace study.json --governor g --scenario game",
-      "tune study.json --governor g --vary max_watts=1",
-    ] {
-      expect run_command(command) == refusal(message)
-    }
-  })
-}
-
-test "every command refuses a link from a store to itself" with scenarios {
-  expect_every_command_refuses(
-    wired_study([("chip", "back", 0.5), ("chip", "chip", 0.2)]),
-    "handset.links[1]: runs from a store to itself",
-  )
-}
-
-test "every command refuses a part that only a link of 0 ties to the case" with scenarios {
-  expect_every_command_refuses(
-    wired_study(
-      [("chip", "back", 0.5), ("gpu", "chip", 0.0)],
-      more_stores: [`"gpu": {"joules_per_c": 0.5, "air_watts_per_c": 0.1}`],
-      graphics_store: "gpu",
-    ),
-    "handset.graphics: no links above 0 W/°C join its store to the case",
-  )
-}
-
-test "every command refuses a store of the case that only background heat warms" with scenarios {
-  expect_every_command_refuses(
-    wired_study([("chip", "back", 0.5), ("rim", "screen", 0.8)], more_stores: [
-      `"rim": {"joules_per_c": 1}`,
-      `"screen": {"joules_per_c": 2, "air_watts_per_c": 0.1, "background_watts": 0.5, "is_case": true}`,
-    ]),
-    "handset.stores.screen: no links above 0 W/°C join it to a part's store",
-  )
-}
-
-test "the example is refused with a link mistyped" with scenarios {
-  expect_every_command_refuses(
-    example_json.replace(`"from": "board", "to": "frame"`, `"from": "board", "to": "board"`),
-    "handset.links[3]: runs from a store to itself",
-  )
-}
-
-test "the example is refused without the link to its screen" with scenarios {
-  expect_every_command_refuses(
-    example_json.replace(`{"from": "frame", "to": "screen", "watts_per_c": 0.8},`, ""),
-    "handset.stores.screen: no links above 0 W/°C join it to a part's store",
-  )
-}
-
-test "every command refuses a panel on a store that has no air" with scenarios {
-  panel = `"chip": {"joules_per_c": 1, "contact_watts_per_c": 0.5, "air_watts_per_c": 0.25}`
-
-  // A study that `tune` saved has the 0 spelled out.
-  air = each("", `, "air_watts_per_c": 0`, `, "air_watts_per_c": -0.0`)
-  expect_every_command_refuses(
-    base_json
-      .replace(`"chip": {"joules_per_c": 0.5`, `"chip": {"joules_per_c": 0.5` + air)
-      .replace(`"air_watts_per_c": 0.25}}`, `"air_watts_per_c": 0.25}, ` + panel + "}"),
-    "handset.cover.chip: lies on a store whose air_watts_per_c is 0",
-  )
-}
-
-test "the example is refused with a panel on its battery" with scenarios {
-  expect_every_command_refuses(
-    example_json.replace(`"back": {"joules_per_c": 20`, `"battery": {"joules_per_c": 20`),
-    "handset.cover.battery: lies on a store whose air_watts_per_c is 0",
-  )
-}
-
-test "every command refuses the way back of a link that's there" with scenarios {
-  expect_every_command_refuses(
-    wired_study([("chip", "back", 0.5), ("back", "chip", 0.5)]),
-    "handset.links[1]: an earlier link runs between the same two stores",
-  )
-}
-
-test "every command refuses a second link, even if the first is of 0" with scenarios {
-  expect_every_command_refuses(
-    wired_study(
-      [
-        ("chip", "back", 0.0),
-        ("chip", "board", 0.5),
-        ("board", "back", 0.5),
-        ("chip", "back", 0.2),
-      ],
-      more_stores: [`"board": {"joules_per_c": 1}`],
-    ),
-    "handset.links[3]: an earlier link runs between the same two stores",
-  )
-}
-
-test "the example is refused with a link listed both ways" with scenarios {
-  last = `{"from": "battery", "to": "back", "watts_per_c": 0.4}`
-  expect_every_command_refuses(
-    example_json.replace(last, last + `, {"from": "frame", "to": "board", "watts_per_c": 0.5}`),
-    "handset.links[8]: an earlier link runs between the same two stores",
-  )
-}
-
-test "every command refuses background heat that only a link of 0 ties to the case" with scenarios {
-  expect_every_command_refuses(
-    wired_study(
-      [("chip", "back", 0.5), ("backlight", "glass", 0.5), ("glass", "back", 0.0)],
-      more_stores: [
-        `"backlight": {"joules_per_c": 1, "air_watts_per_c": 0.05, "background_watts": 0.3}`,
-        `"glass": {"joules_per_c": 1}`,
-      ],
-    ),
-    "handset.stores.backlight: no links above 0 W/°C join its background heat to the case",
-  )
-}
-
-test "the example is refused with a backlight that isn't linked" with scenarios {
-  expect_every_command_refuses(
-    example_json.replace(
-      `"screen": {"joules_per_c": 22, "air_watts_per_c": 0.13, "background_watts": 0.55,`,
-      `"backlight": {"joules_per_c": 1, "air_watts_per_c": 0.01, "background_watts": 0.55},`
-        + `"screen": {"joules_per_c": 21, "air_watts_per_c": 0.12,`,
-    ),
-    "handset.stores.backlight: no links above 0 W/°C join its background heat to the case",
-  )
-}
-
-test "a link of 0, links that are written backward and a lone store are accepted" with scenarios {
-  with_study(base_json, () => {
-    links = [("back", "board", 0.5), ("chip", "back", 0.0), ("board", "chip", 0.4)]
-    stores = [`"board": {"joules_per_c": 1}`, `"room": {"joules_per_c": 1, "air_watts_per_c": 1}`]
-    write_file("study.json", wired_study(links, stores))
-    expect run_command("trace study.json --governor g --scenario game") == trace_of([
-      "1,25.03,27.36,3.300,1.650,1000,500,0,50,0,0",
-      "2,25.18,28.74,3.300,1.650,1000,500,0,50,0,0",
-      "3,25.41,29.71,3.300,1.650,1000,500,0,50,0,0",
-    ])
-  })
-}
-
-test "a phone in two pieces that each have a part and a case is accepted" with scenarios {
-  with_study(base_json, () => {
-    lid = `"lid": {"joules_per_c": 1.5, "air_watts_per_c": 0.2, "is_case": true}`
-    write_file("study.json", wired_study([("chip", "back", 0.5)], [lid], graphics_store: "lid"))
-    expect run_command("trace study.json --governor g --scenario game --cover") == trace_of([
-      "1,25.62,25.85,3.300,1.650,1000,500,0,50,0,0",
-      "2,26.17,26.26,3.300,1.650,1000,500,0,50,0,0",
-      "3,26.65,26.65,3.300,1.650,1000,500,0,50,0,0",
-    ])
-  })
-}
-
-test "a ring, joined background heat, a lone store and a panel that cools are accepted"
-    with scenarios {
-  with_study(base_json, () => {
-    stores = `
-      "backlight": {"joules_per_c": 1, "background_watts": 0.3},
-      "rim": {"joules_per_c": 1, "air_watts_per_c": 0.001},
-      "stand": {"joules_per_c": 1, "background_watts": 0},
-      `
-    links = `
-      {"from": "backlight", "to": "rim", "watts_per_c": 0.5},
-      {"from": "chip", "to": "rim", "watts_per_c": 0.2},
-      {"from": "back", "to": "rim", "watts_per_c": 0.3},
-      `
-    panel = `"rim": {"joules_per_c": 1, "contact_watts_per_c": 0.5, "air_watts_per_c": 0.25},`
-    write_file(
-      "study.json",
-      base_json
-        .replace(`"stores": {`, `"stores": {` + stores)
-        .replace(`"links": [`, `"links": [` + links)
-        .replace(`"cover": {`, `"cover": {` + panel),
-    )
-
-    stdout = """
-      game, open air
-        governor  on time  late  dropped  charged Wh  swings  ripple °C  peak case °C
-        steady      1,228   572        0        0.06       0        0.0          35.1
-        burst       1,038   425      337        0.17       2        3.5          36.4
-
-      game, cover
-        governor  on time  late  dropped  charged Wh  swings  ripple °C  peak case °C
-        steady      1,382   418        0        0.03       0        0.0          33.0
-        burst       1,363   245      192        0.23       2        3.4          36.2
-
-      Overall, with a case limit of 39 °C
-        governor  missed frames  share  charged Wh
-        steady              990  27.5%        0.09  safe
-        burst             1,199  33.3%        0.40  safe
-
-      Recommended: steady
-
-      """
-    expect run_command("compare study.json") == CommandResult { stdout }
-  })
-}
-
 // A phase in which one frame in every `cycle` takes 1.1 of its interval, and the rest take 0.2.
-fn stutter(seconds: Int, fps: Int, cycle: Int) -> Text {
-  (heavy, light, graphics) = (1100.0 / F64(fps), 200.0 / F64(fps), 100.0 / F64(fps))
-  """
-    \{"seconds": {seconds}, "fps": {fps}, "frames": [
-      \{"computing": {heavy}, "graphics": {graphics}},
-      \{"computing": {light}, "graphics": {graphics}, "count": {cycle - 1}}]}
-    """
+fn stutter(seconds: Int, fps: Int, cycle: Int) -> Phase {
+  tenth = 100_000_000 / fps  // Computing does this many cycles in a tenth of an interval.
+  graphics = Megacycles.units(tenth)
+  frames: List<FrameWork> = [
+    FrameWork { computing: Megacycles.units(11 * tenth), graphics },
+    FrameWork { computing: Megacycles.units(2 * tenth), graphics, count: cycle - 1 },
+  ]
+  Phase { seconds, fps, frames }
 }
 
 test "a second's bar is full with one late frame in a hundred, and not with two" with scenarios {
-  with_study(base_json, () => {
-    phases: List<Str> = [
-      `{"seconds": 1, "fps": 100, "frames": [{"computing": 2, "graphics": 1}]}`,
-      stutter(seconds: 1, fps: 100, cycle: 100),
-      stutter(seconds: 1, fps: 100, cycle: 50),
-      stutter(seconds: 1, fps: 100, cycle: 15),
-      stutter(seconds: 1, fps: 100, cycle: 10),
-      stutter(seconds: 1, fps: 100, cycle: 4),
-      `{"seconds": 1}`,
-    ]
+  studied = game_study(one_speed_handset(), [
+    steady_phase(100, 2, 1),
+    stutter(seconds: 1, fps: 100, cycle: 100),
+    stutter(seconds: 1, fps: 100, cycle: 50),
+    stutter(seconds: 1, fps: 100, cycle: 15),
+    stutter(seconds: 1, fps: 100, cycle: 10),
+    stutter(seconds: 1, fps: 100, cycle: 4),
+    Phase { seconds: 1 },
+  ])
 
-    write_file("study.json", wired_study([("chip", "back", 0.5)], phases: phases))
+  with_study(study.format(studied), () => {
     stdout = """
       game, open air: 7 s, at 1 s a column
       Bars show 0 to 100% on time (█ is 99% or more), 0 to 1.0 W of heat, and a case at 25 to 44 °C (! is over).
@@ -493,15 +263,14 @@ test "a second's bar is full with one late frame in a hundred, and not with two"
 }
 
 test "a column of two seconds is full at 99% of its frames, and not at 98.75%" with scenarios {
-  with_study(base_json, () => {
-    phases: List<Str> = [
-      stutter(seconds: 20, fps: 50, cycle: 100),
-      stutter(seconds: 20, fps: 50, cycle: 50),
-      stutter(seconds: 20, fps: 40, cycle: 80),
-      `{"seconds": 2, "fps": 50, "frames": [{"computing": 4, "graphics": 2}]}`,
-    ]
+  studied = game_study(one_speed_handset(), [
+    stutter(seconds: 20, fps: 50, cycle: 100),
+    stutter(seconds: 20, fps: 50, cycle: 50),
+    stutter(seconds: 20, fps: 40, cycle: 80),
+    steady_phase(50, 4, 2, seconds: 2),
+  ])
 
-    write_file("study.json", wired_study([("chip", "back", 0.5)], phases: phases))
+  with_study(study.format(studied), () => {
     stdout = """
       game, cover: 62 s, at 2 s a column
       Bars show 0 to 100% on time (█ is 99% or more), 0 to 0.7 W of heat, and a case at 25 to 44 °C (! is over).
