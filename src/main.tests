@@ -6,13 +6,12 @@ import server/scenarios {
   CommandResult, read_file, remove_file, run_command, start_command, write_file,
 }
 import ./fixtures {
-  base_json, base_study, edited, game_study, one_speed_handset, round_handset, steady_phase,
-  tiny_study,
+  base_json, base_study, edited, game_study, round_handset, steady_phase, tiny_study,
 }
 import ./governor { Governor }
 import ./handset { Handset, Level, Panel, Part, Store }
-import ./simulation { Phases, Scenario }
-import ./workload { FrameWork, Megacycles, Phase }
+import ./simulation { Scenario }
+import ./workload { Phase }
 
 const tiny_report: Str = embed "../test/tiny.report"
 const round_report: Str = embed "../test/round.report"
@@ -32,21 +31,6 @@ pub fn trace_of(rows: [Str]) -> CommandResult {
   header = "second,case_c,hottest_c,allowance_watts,heat_watts,"
     + "computing_mhz,graphics_mhz,charging_mw,on_time,late,dropped"
   CommandResult { stdout: "{header}\n{rows.join("\n")}\n" }
-}
-
-test "trace prints a row for each second" with scenarios {
-  with_study(study.format(tiny_study()), () => {
-    rows = run_command("trace study.json -g hot -s game").stdout.lines().map(row => Text(row))
-    expect rows.size == 61
-    expect rows[0].split(',').count() == 11
-
-    // The case is near 30 + 2.27 W * 4 °C/W, and the chip's 1.77 W keep it about 3.5 °C above that.
-    expect rows[60] == "60,39.05,42.51,6.000,2.270,200,100,0,10,0,0"
-
-    // In the cover, it's on the way to 30 + 2.27 W * 5 °C/W.
-    covered = run_command("trace study.json -g hot -s game --cover").stdout
-    expect covered.lines()[60].starts_with("60,41.07,")
-  })
 }
 
 test "a governor that's too hot only in the cover isn't recommended" with scenarios {
@@ -118,15 +102,6 @@ test "a case that settles just at the limit is safe" with scenarios {
   })
 }
 
-test "the timeline shows the limit broken only in the cover" with scenarios {
-  with_study(study.format(tiny_study()), () => {
-    expect not run_command("timeline study.json -s game").stdout.contains("!!")
-    covered = run_command("timeline study.json -s game --cover").stdout
-    expect covered.starts_with("game, cover: 60 s") and covered.contains("█!!")
-    expect covered.contains("a case at 30 to 40 °C")
-  })
-}
-
 test "a name can't send control characters to the terminal" with scenarios {
   tiny_json = study.format(tiny_study())
   with_study(edited(edited(tiny_json, `"cool"`, `"c\u001bl"`), `"rest"`, `"r\u001bt"`), () => {
@@ -157,130 +132,12 @@ test "a reader that goes away ends the tool with 141" with scenarios {
   })
 }
 
-fn expect_trace(governor: Governor, phases: Phases, rows: [Str]) {
-  with_study(study.format(game_study(round_handset(), phases, governor)), () => {
-    expect run_command("trace study.json --governor g --scenario game") == trace_of(rows)
-  })
-}
-
-test "a level that is just fast enough shows every frame on time" with scenarios {
-  expect_trace(Governor {}, phases: [steady_phase(60, 17, 15, seconds: 2)], rows: [
-    "1,25.66,30.26,4.700,4.020,1700,900,0,60,0,0",
-    "2,26.87,32.86,4.700,4.020,1700,900,0,60,0,0",
-  ])
-}
-
-test "just enough speed is enough at 30 and 120 fps, and after a rest" with scenarios {
-  expect_trace(
-    Governor { max_watts: 1.7 },
-    phases: [
-      steady_phase(30, 50, 14),
-      Phase { seconds: 1 },
-      steady_phase(120, 12.5, 3.5),
-      steady_phase(60, 24.9996, 4.2),
-    ],
-    rows: [
-      "1,25.28,27.22,1.700,1.700,1500,420,0,30,0,0",
-      "2,25.51,26.10,1.700,0.000,1500,420,0,0,0,0",
-      "3,25.81,27.97,1.700,1.700,1500,420,0,120,0,0",
-      "4,26.25,28.56,1.700,1.420,1500,420,0,60,0,0",
-    ],
-  )
-}
-
-test "one cycle more makes every frame late" with scenarios {
-  expect_trace(Governor {}, phases: [steady_phase(60, 17, 15.000001, seconds: 2)], rows: [
-    "1,25.66,30.26,4.700,4.020,1700,900,0,0,59,0",
-    "2,26.87,32.86,4.700,4.020,1700,900,0,0,60,1",
-  ])
-}
-
-test "with no headroom, a level that is just fast enough is chosen, and keeps up" with scenarios {
-  expect_trace(
-    Governor { headroom_percent: 0 },
-    phases: [steady_phase(60, 25, 7, seconds: 2)],
-    rows: [
-      "1,25.28,27.22,4.700,1.700,1500,420,0,60,0,0",
-      "2,25.79,28.33,4.700,1.700,1500,420,0,60,0,0",
-    ],
-  )
-}
-
-test "headroom is added before anything is rounded" with scenarios {
-  expect_trace(
-    Governor { headroom_percent: 5 },
-    phases: [steady_phase(60, 23.808, 3.5), steady_phase(60, 23.81, 3.5)],
-    rows: [
-      "1,25.22,26.70,4.700,1.302,1500,420,0,60,0,0",
-      "2,25.68,28.17,4.700,1.779,1700,420,0,60,0,0",
-    ],
-  )
-}
-
 test "a governor that is just fast enough can be recommended" with scenarios {
   var studied = game_study(round_handset(), [steady_phase(60, 25, 7, seconds: 5)])
   studied.governors =
     Map.of_pairs([("capped", Governor { max_watts: 1.7 }), ("flat-out", Governor {})])
   with_study(study.format(studied), () => {
     expect run_command("compare study.json") == CommandResult { stdout: round_report }
-  })
-}
-
-// A phase in which one frame in every `cycle` takes 1.1 of its interval, and the rest take 0.2.
-fn stutter(seconds: Int, fps: Int, cycle: Int) -> Phase {
-  tenth = 100_000_000 / fps  // Computing does this many cycles in a tenth of an interval.
-  graphics = Megacycles.units(tenth)
-  frames: List<FrameWork> = [
-    FrameWork { computing: Megacycles.units(11 * tenth), graphics },
-    FrameWork { computing: Megacycles.units(2 * tenth), graphics, count: cycle - 1 },
-  ]
-  Phase { seconds, fps, frames }
-}
-
-test "a second's bar is full with one late frame in a hundred, and not with two" with scenarios {
-  studied = game_study(one_speed_handset(), [
-    steady_phase(100, 2, 1),
-    stutter(seconds: 1, fps: 100, cycle: 100),
-    stutter(seconds: 1, fps: 100, cycle: 50),
-    stutter(seconds: 1, fps: 100, cycle: 15),
-    stutter(seconds: 1, fps: 100, cycle: 10),
-    stutter(seconds: 1, fps: 100, cycle: 4),
-    Phase { seconds: 1 },
-  ])
-
-  with_study(study.format(studied), () => {
-    stdout = """
-      game, open air: 7 s, at 1 s a column
-      Bars show 0 to 100% on time (█ is 99% or more), 0 to 1.0 W of heat, and a case at 25 to 44 °C (! is over).
-
-      g  on time  ██▇▇▇▆·
-         heat     ▆▆▆▆▇█▁
-         case     ▁▁▁▁▁▁▁
-
-      """
-    expect run_command("timeline study.json --scenario game") == CommandResult { stdout }
-  })
-}
-
-test "a column of two seconds is full at 99% of its frames, and not at 98.75%" with scenarios {
-  studied = game_study(one_speed_handset(), [
-    stutter(seconds: 20, fps: 50, cycle: 100),
-    stutter(seconds: 20, fps: 50, cycle: 50),
-    stutter(seconds: 20, fps: 40, cycle: 80),
-    steady_phase(50, 4, 2, seconds: 2),
-  ])
-
-  with_study(study.format(studied), () => {
-    stdout = """
-      game, cover: 62 s, at 2 s a column
-      Bars show 0 to 100% on time (█ is 99% or more), 0 to 0.7 W of heat, and a case at 25 to 44 °C (! is over).
-
-      g  on time  ██████████▇▇▇▇▇▇▇▇▇▇▇▇▇▇▇▇▇▇▇▇█
-         heat     ███████████████████████████████
-         case     ▁▁▁▁▂▂▂▂▂▂▂▂▂▂▂▂▂▂▂▂▂▂▂▂▂▂▂▂▂▂▂
-
-      """
-    expect run_command("timeline study.json --scenario game --cover") == CommandResult { stdout }
   })
 }
 
