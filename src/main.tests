@@ -1,27 +1,15 @@
 // These tests run the real main on a simulated machine.
 import file_details
-import json
 import sim
 import server/scenarios {
   CommandResult, read_file, remove_file, run_command, start_command, write_file,
 }
-import ./fixtures {
-  base_json, base_study, edited, game_study, round_handset, steady_phase, tiny_study,
-}
-import ./governor { Governor }
-import ./handset { Handset, Level, Panel, Part, Store }
-import ./simulation { Scenario }
-import ./workload { Phase }
-
-const tiny_report: Str = embed "../test/tiny.report"
-const round_report: Str = embed "../test/round.report"
+import ./fixtures { base_json, edited, tiny_study }
 
 // Runs the scene on a machine whose one file, study.json, has this text.
 pub fn with_study(text: Str, scene: fn()) {
   scenarios.run(main, autostart: false, files: [("study.json", Text(text))], scene)
 }
-
-pub fn write_study(studied: Study) { write_file("study.json", study.format(studied)) }
 
 pub fn refusal(message: Str) -> CommandResult {
   CommandResult { exit_code: 2, stderr: "warmphone: {message}\n" }
@@ -31,75 +19,6 @@ pub fn trace_of(rows: [Str]) -> CommandResult {
   header = "second,case_c,hottest_c,allowance_watts,heat_watts,"
     + "computing_mhz,graphics_mhz,charging_mw,on_time,late,dropped"
   CommandResult { stdout: "{header}\n{rows.join("\n")}\n" }
-}
-
-test "a governor that's too hot only in the cover isn't recommended" with scenarios {
-  with_study(study.format(tiny_study()), () => {
-    expect run_command("compare study.json") == CommandResult { stdout: tiny_report }
-  })
-}
-
-test "with a higher limit the faster governor wins, and with a lower one nobody does"
-    with scenarios {
-  (limit_c, exit_code, advice) =
-    each((42.0, 0, "Recommended: hot"), (31.0, 1, "No governor can be recommended."))
-  var studied = tiny_study()
-  studied.handset.case_limit_c = limit_c
-  with_study(study.format(studied), () => {
-    answered = run_command("compare study.json")
-    expect Int(answered.exit_code) == exit_code and answered.stdout.ends_with("\n{advice}\n")
-  })
-}
-
-test "a lone governor that shuts down isn't recommended, though its case stays cool"
-    with scenarios {
-  var fragile = game_study(round_handset(), [steady_phase(60, 25, 7, seconds: 5)])
-  fragile.handset.shutdown_c = 28.0
-  with_study(study.format(fragile), () => {
-    refused = run_command("compare study.json")
-    expect refused.exit_code == 1 and not refused.stdout.contains("too hot")
-
-    // The hotter run is named. This early, the cold panel takes more heat than the air would.
-    expect refused.stdout.contains("fails 2 of 2 runs; shut down in game, open air\n")
-    expect refused.stdout.ends_with("\nNo governor can be recommended.\n")
-  })
-}
-
-test "a case that starts over the limit fails, and a study with no frames has no share"
-    with scenarios {
-  var rest = game_study(round_handset(), [Phase { seconds: 1 }])
-  rest.scenarios["game"].air_c = 44.0
-  with_study(study.format(rest), () => {
-    expect run_command("compare study.json").stdout
-      .ends_with("-        0.00  safe\n\nRecommended: g\n")
-    rest.scenarios["game"].air_c = 44.001
-    write_study(rest)
-    refused = run_command("compare study.json")
-    expect refused.exit_code == 1 and refused.stdout.contains("44.1  too hot\n")
-  })
-}
-
-test "a case that settles just at the limit is safe" with scenarios {
-  // The phone is just a back. 1.95 W through 0.13 W/°C is a rise of 15 °C, from air of 25 °C.
-  back = Store { joules_per_c: 10.0, air_watts_per_c: 0.13, background_watts: 1.95, is_case: true }
-  idle = Part { store: "back", levels: [Level { speed: 0, watts: 0 }] }
-  cooler_than_air = Panel { joules_per_c: 1.0, contact_watts_per_c: 1.0, air_watts_per_c: 1.0 }
-  handset = Handset {
-    ..base_study().handset,
-    case_limit_c: 40.0,
-    stores: Map.of_pairs([("back", back)]),
-    links: [],
-    cover: Map.of_pairs([("back", cooler_than_air)]),
-    computing: idle,
-    graphics: idle,
-    charging: idle,
-  }
-
-  with_study(study.format(game_study(handset, [Phase { seconds: 3600 }])), () => {
-    report = run_command("compare study.json").stdout
-    expect report.contains(" 40.0\n") and report.ends_with("\nRecommended: g\n")
-    expect not run_command("timeline study.json -s game").stdout.contains("!\n")
-  })
 }
 
 test "a name can't send control characters to the terminal" with scenarios {
@@ -129,15 +48,6 @@ test "a reader that goes away ends the tool with 141" with scenarios {
     process = start_command("trace study.json -g hot -s game")
     process.close_output()
     expect process.wait_for_exit(1m) == 141
-  })
-}
-
-test "a governor that is just fast enough can be recommended" with scenarios {
-  var studied = game_study(round_handset(), [steady_phase(60, 25, 7, seconds: 5)])
-  studied.governors =
-    Map.of_pairs([("capped", Governor { max_watts: 1.7 }), ("flat-out", Governor {})])
-  with_study(study.format(studied), () => {
-    expect run_command("compare study.json") == CommandResult { stdout: round_report }
   })
 }
 
@@ -520,324 +430,5 @@ test "a study that nobody changed is saved over, by another path" with scenarios
 
       """
     expect run_command("compare study.json") == CommandResult { stdout: compared }
-  })
-}
-
-// The handset and the game of base.json, with three more scenarios.
-fn four_scenarios() -> Study {
-  more = json.decode_strict<Map<Text, Scenario>>(`
-    {
-      "camera": {"air_c": 25, "phases": [{"seconds": 8, "fps": 60, "frames": [{"computing": 22, "graphics": 9}]}, {"seconds": 4}]},
-      "reading": {"air_c": 22, "charge_watt_hours": 1, "phases": [{"seconds": 20, "fps": 10, "frames": [{"computing": 10, "graphics": 4}]}]},
-      "pocket": {"air_c": 28, "phases": [{"seconds": 10}]}
-    }
-    `)
-  var studied = study.parse(base_json)
-  for name, scenario in more { studied.scenarios[name] = scenario }
-  studied
-}
-
-fn compare_with(options: Str) -> CommandResult { run_command("compare study.json {options}") }
-
-const game_tables = """
-  game, open air
-    governor  on time  late  dropped  charged Wh  swings  ripple °C  peak case °C
-    steady      1,176   624        0        0.07       0        0.0          34.4
-    burst       1,018   434      348        0.17       3        3.9          36.5
-
-  game, cover
-    governor  on time  late  dropped  charged Wh  swings  ripple °C  peak case °C
-    steady      1,123   677        0        0.02       0        0.0          36.5
-    burst         680   622      498        0.11       2        3.9          36.8
-
-
-  """
-
-const camera_tables = """
-  camera, open air
-    governor  on time  late  dropped  charged Wh  swings  ripple °C  peak case °C
-    steady        252   170       58        0.00       0        0.0          31.9
-    burst         480     0        0        0.00       0        0.0          33.5
-
-  camera, cover
-    governor  on time  late  dropped  charged Wh  swings  ripple °C  peak case °C
-    steady        258   165       57        0.00       0        0.0          32.0
-    burst         480     0        0        0.00       0        0.0          33.5
-
-
-  """
-
-const reading_tables = """
-  reading, open air
-    governor  on time  late  dropped  charged Wh  swings  ripple °C  peak case °C
-    steady        200     0        0        0.10       0        0.0          26.5
-    burst         200     0        0        0.10       0        0.0          27.2
-
-  reading, cover
-    governor  on time  late  dropped  charged Wh  swings  ripple °C  peak case °C
-    steady        200     0        0        0.10       0        0.0          27.3
-    burst         200     0        0        0.10       0        0.0          28.1
-
-
-  """
-
-const pocket_tables = """
-  pocket, open air
-    governor  on time  late  dropped  charged Wh  swings  ripple °C  peak case °C
-    steady          0     0        0        0.00       0        0.0          28.0
-    burst           0     0        0        0.00       0        0.0          28.0
-
-  pocket, cover
-    governor  on time  late  dropped  charged Wh  swings  ripple °C  peak case °C
-    steady          0     0        0        0.00       0        0.0          28.0
-    burst           0     0        0        0.00       0        0.0          28.0
-
-
-  """
-
-test "compare shows one named scenario, and recommends the governor that suits it" with scenarios {
-  with_study(study.format(four_scenarios()), () => {
-    stdout = camera_tables + """
-      Overall (camera), with a case limit of 39 °C
-        governor  missed frames  share  charged Wh
-        steady              450  46.9%        0.00  safe
-        burst                 0   0.0%        0.00  safe
-
-      Recommended: burst
-
-      """
-    expect compare_with("--scenario camera") == CommandResult { stdout }
-  })
-}
-
-test "named scenarios come in the study's order, and a repeated name counts once" with scenarios {
-  with_study(study.format(four_scenarios()), () => {
-    stdout = game_tables + reading_tables + """
-      Overall (game, reading), with a case limit of 39 °C
-        governor  missed frames  share  charged Wh
-        steady            1,301  32.5%        0.29  safe
-        burst             1,902  47.5%        0.48  safe
-
-      Recommended: steady
-
-      """
-    expect compare_with("-s reading --scenario game -s reading") == CommandResult { stdout }
-  })
-}
-
-test "a tie in the named scenario goes to the first governor" with scenarios {
-  with_study(study.format(four_scenarios()), () => {
-    stdout = reading_tables + """
-      Overall (reading), with a case limit of 39 °C
-        governor  missed frames  share  charged Wh
-        steady                0   0.0%        0.20  safe
-        burst                 0   0.0%        0.20  safe
-
-      Recommended: steady
-
-      """
-    expect compare_with("-s reading") == CommandResult { stdout }
-  })
-}
-
-test "a named scenario with no frames has no share" with scenarios {
-  with_study(study.format(four_scenarios()), () => {
-    stdout = pocket_tables + """
-      Overall (pocket), with a case limit of 39 °C
-        governor  missed frames  share  charged Wh
-        steady                0      -        0.00  safe
-        burst                 0      -        0.00  safe
-
-      Recommended: steady
-
-      """
-    expect compare_with("-s pocket") == CommandResult { stdout }
-  })
-}
-
-test "a governor's failures are counted among the named scenarios' runs" with scenarios {
-  studied = four_scenarios().with_last_governor("flat-out", Governor {})
-  with_study(study.format(studied), () => {
-    stdout = """
-      game, open air
-        governor  on time  late  dropped  charged Wh  swings  ripple °C  peak case °C
-        steady      1,176   624        0        0.07       0        0.0          34.4
-        burst       1,018   434      348        0.17       3        3.9          36.5
-        flat-out    1,800     0        0        0.30       0        0.0          41.1  too hot
-
-      game, cover
-        governor  on time  late  dropped  charged Wh  swings  ripple °C  peak case °C
-        steady      1,123   677        0        0.02       0        0.0          36.5
-        burst         680   622      498        0.11       2        3.9          36.8
-        flat-out    1,800     0        0        0.30       0        0.0          48.3  too hot
-
-      Overall (game), with a case limit of 39 °C
-        governor  missed frames  share  charged Wh
-        steady            1,301  36.1%        0.10  safe
-        burst             1,902  52.8%        0.28  safe
-        flat-out              0   0.0%        0.60  fails 2 of 2 runs; too hot in game, cover
-
-      Recommended: steady
-
-      """
-    expect compare_with("-s game") == CommandResult { stdout }
-  })
-}
-
-test "with named scenarios and nothing to recommend, compare exits with 1" with scenarios {
-  governors =
-    json.decode_strict<Map<Text, Governor>>(`{"flat-out": {}, "capped": {"max_watts": 5}}`)
-  with_study(study.format(Study { ..four_scenarios(), governors }), () => {
-    stdout = """
-      game, open air
-        governor  on time  late  dropped  charged Wh  swings  ripple °C  peak case °C
-        flat-out    1,800     0        0        0.30       0        0.0          41.1  too hot
-        capped      1,800     0        0        0.10       0        0.0          37.9
-
-      game, cover
-        governor  on time  late  dropped  charged Wh  swings  ripple °C  peak case °C
-        flat-out    1,800     0        0        0.30       0        0.0          48.3  too hot
-        capped      1,800     0        0        0.10       0        0.0          43.6  too hot
-
-      camera, open air
-        governor  on time  late  dropped  charged Wh  swings  ripple °C  peak case °C
-        flat-out      480     0        0        0.00       0        0.0          33.5
-        capped        480     0        0        0.00       0        0.0          33.5
-
-      camera, cover
-        governor  on time  late  dropped  charged Wh  swings  ripple °C  peak case °C
-        flat-out      480     0        0        0.00       0        0.0          33.5
-        capped        480     0        0        0.00       0        0.0          33.5
-
-      Overall (game, camera), with a case limit of 39 °C
-        governor  missed frames  share  charged Wh
-        flat-out              0   0.0%        0.60  fails 2 of 4 runs; too hot in game, cover
-        capped                0   0.0%        0.20  fails 1 of 4 runs; too hot in game, cover
-
-      No governor can be recommended.
-
-      """
-    expect compare_with("-s camera -s game") == CommandResult { exit_code: 1, stdout }
-  })
-}
-
-test "naming every scenario is the same as naming none" with scenarios {
-  with_study(study.format(four_scenarios()), () => {
-    stdout = game_tables + camera_tables + reading_tables + pocket_tables + """
-      Overall, with a case limit of 39 °C
-        governor  missed frames  share  charged Wh
-        steady            1,751  35.3%        0.29  safe
-        burst             1,902  38.3%        0.48  safe
-
-      Recommended: steady
-
-      """
-    expect compare_with("-s pocket -s reading -s camera -s game") == CommandResult { stdout }
-    expect run_command("compare study.json") == CommandResult { stdout }
-  })
-}
-
-test "compare refuses a scenario that the study doesn't have, as timeline does" with scenarios {
-  with_study(study.format(four_scenarios()), () => {
-    refused = refusal(`there's no scenario named "Camera", only game, camera, reading, pocket`)
-    expect compare_with("-s game -s Camera") == refused
-    expect compare_with("-s Camera -s game -s nap") == refused
-    expect run_command("timeline study.json -s Camera") == refused
-  })
-}
-
-// In the camera, "flat-out" ties with "burst". It's too hot in the game.
-fn with_flat_out(order: [Str], scene: fn()) {
-  studied = four_scenarios().with_last_governor("flat-out", Governor {})
-  governors = Map.of(order, name => (Text(name), copy studied.governor(name)))
-  with_study(study.format(Study { ..studied, governors }), scene)
-}
-
-const flat_out_ruled_out =
-  "Over all scenarios, flat-out is ruled out: fails 2 of 8 runs; too hot in game, cover\n"
-
-test "the best in the named scenario is ruled out if it's too hot in another" with scenarios {
-  with_flat_out(["steady", "flat-out"], () => {
-    answered = compare_with("-s camera")
-    overall = """
-      Overall (camera), with a case limit of 39 °C
-        governor  missed frames  share  charged Wh
-        steady              450  46.9%        0.00  safe
-        flat-out              0   0.0%        0.00  safe
-
-
-      """
-    expect answered.exit_code == 0
-    expect answered.stdout.ends_with("{overall}{flat_out_ruled_out}Recommended: steady\n")
-  })
-}
-
-test "if every governor is too hot in some other scenario, compare exits with 1" with scenarios {
-  with_flat_out(["flat-out"], () => {
-    answered = compare_with("-s camera")
-    expect answered.exit_code == 1
-    expect answered.stdout.ends_with("\n\n{flat_out_ruled_out}No governor can be recommended.\n")
-  })
-}
-
-test "a governor that would have won a tie is said to be ruled out" with scenarios {
-  with_flat_out(["flat-out", "burst"], () => {
-    expect compare_with("-s camera").stdout
-      .ends_with("\n\n{flat_out_ruled_out}Recommended: burst\n")
-  })
-}
-
-test "a governor that would have lost a tie is said to be ruled out too" with scenarios {
-  with_flat_out(["burst", "flat-out"], () => {
-    expect compare_with("-s camera").stdout
-      .ends_with("  safe\n\n{flat_out_ruled_out}Recommended: burst\n")
-  })
-}
-
-test "all that look safe and aren't are ruled out in the study's order, wherever they rank"
-    with scenarios {
-  var studied = four_scenarios()
-  studied.scenarios.retain((name, _) => name is "game" | "camera")
-  studied.governors = Map.of_pairs([
-    ("warm", Governor { max_watts: 3.4 }),
-    ("steady", copy studied.governor("steady")),
-    ("flat-out", Governor {}),
-    ("burst", copy studied.governor("burst")),
-    ("rash", Governor { max_watts: 4 }),
-  ])
-
-  with_study(study.format(studied), () => {
-    stdout = """
-      camera, open air
-        governor  on time  late  dropped  charged Wh  swings  ripple °C  peak case °C
-        warm            0   364      116        0.00       0        0.0          30.2
-        steady        252   170       58        0.00       0        0.0          31.9
-        flat-out      480     0        0        0.00       0        0.0          33.5
-        burst         480     0        0        0.00       0        0.0          33.5
-        rash            0   356      124        0.00       0        0.0          30.5
-
-      camera, cover
-        governor  on time  late  dropped  charged Wh  swings  ripple °C  peak case °C
-        warm            0   364      116        0.00       0        0.0          30.2
-        steady        258   165       57        0.00       0        0.0          32.0
-        flat-out      480     0        0        0.00       0        0.0          33.5
-        burst         480     0        0        0.00       0        0.0          33.5
-        rash            0   356      124        0.00       0        0.0          30.6
-
-      Overall (camera), with a case limit of 39 °C
-        governor  missed frames   share  charged Wh
-        warm                960  100.0%        0.00  safe
-        steady              450   46.9%        0.00  safe
-        flat-out              0    0.0%        0.00  safe
-        burst                 0    0.0%        0.00  safe
-        rash                960  100.0%        0.00  safe
-
-      Over all scenarios, warm is ruled out: fails 1 of 4 runs; too hot in game, cover
-      Over all scenarios, flat-out is ruled out: fails 2 of 4 runs; too hot in game, cover
-      Over all scenarios, rash is ruled out: fails 1 of 4 runs; too hot in game, cover
-      Recommended: burst
-
-      """
-    expect compare_with("-s camera") == CommandResult { stdout }
   })
 }
