@@ -1,6 +1,6 @@
 // The phone that most tests use, and its variants. Each variant says just how it differs.
 import ./governor { Governor }
-import ./handset { Handset, Level }
+import ./handset { Handset, Level, Watts }
 import ./simulation { Phases, Scenario }
 import ./study { Study }
 import ./workload { FrameRate, FrameWork, Megacycles, Phase, Seconds }
@@ -11,6 +11,13 @@ import ./zone { Pi }
 pub const base_json: Str = embed "../test/base.json"
 
 pub fn base_study() -> Study { study.parse(base_json) }
+
+// The base study with its game cut to this long.
+pub fn short_study(seconds: Seconds) -> Study {
+  var studied = base_study()
+  studied.scenarios["game"].phases[0].seconds = seconds
+  studied
+}
 
 // For a test of how a study is written. Any other variant sets the fields of a `Study`.
 pub fn edited(text: Str, before: Str, after: Str) -> Text {
@@ -91,4 +98,24 @@ pub fn tiny_study() -> Study {
       ("rest", Scenario { air_c: 20.0, phases: [Phase { seconds: 40 }], charge_watt_hours: 0.03 }),
     ]),
   }
+}
+
+// The base phone leaks so much that "flat-out" shuts it down in "game", though not in "menu".
+// "capped" is safe in both.
+pub fn leaky_study() -> Study {
+  var studied = short_study(seconds: 14)
+  studied.handset.case_limit_c = 44.0
+  studied.handset.shutdown_c = 50.0
+  studied.handset.computing.leak_doubles_every_c = 8.0
+  leaks: List<Watts> = [0.02, 0.05, 0.1, 0.6]
+  for i, leak_watts in leaks { studied.handset.computing.levels[i].leak_watts = leak_watts }
+  studied.governors =
+    Map.of_pairs([("flat-out", Governor {}), ("capped", Governor { max_watts: 2.1 })])
+  studied.scenarios["game"].charge_watt_hours = 0
+  studied.scenarios["menu"] = Scenario {
+    air_c: 20.0,
+    phases: [steady_phase(30, 20, 5, seconds: 2)],
+  }
+
+  studied
 }

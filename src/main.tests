@@ -1,7 +1,7 @@
 // Runs the real main on a simulated machine. The tests here are about what all commands share.
 // Those of each command are in commands/, and use these helpers.
 import server/scenarios { CommandResult, run_command, start_command, write_file }
-import ./fixtures { edited, tiny_study }
+import ./fixtures { base_json, edited, tiny_study }
 
 // Runs the scene on a machine whose one file, study.json, has this text.
 pub fn with_study(text: Str, scene: fn()) {
@@ -39,6 +39,14 @@ test "a wrong file or name exits with 2" with scenarios {
     expect run_command("trace study.json -g warm -s game")
       == refusal(`there's no governor named "warm", only hot, cool`)
     expect run_command("trace study.json -g hot -s nap").exit_code == 2
+  })
+}
+
+test "a misspelled field exits with 2" with scenarios {
+  with_study(edited(base_json, `"headroom_percent": 0`, `"max_wats": 3`), () => {
+    expect run_command("compare study.json") == refusal(
+      "governors.steady.max_wats: line 13: max_wats isn't allowed here. Did you mean max_watts?"
+    )
   })
 }
 

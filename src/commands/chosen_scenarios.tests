@@ -1,6 +1,6 @@
 // What `compare --scenario` prints, and whom it rules out.
 import server/scenarios { CommandResult, run_command }
-import /src/fixtures { base_study, steady_phase }
+import /src/fixtures { base_study, leaky_study, steady_phase }
 import /src/governor { Governor }
 import /src/main { refusal, with_study }
 import /src/simulation { Scenario }
@@ -325,5 +325,31 @@ test "all that look safe and aren't are ruled out in the study's order, wherever
 
       """
     expect compare_with("-s camera") == CommandResult { stdout }
+  })
+}
+
+test "a governor that shuts down in another scenario is ruled out" with scenarios {
+  with_study(study.format(leaky_study()), () => {
+    stdout = """
+      menu, open air
+        governor  on time  late  dropped  charged Wh  swings  ripple °C  peak case °C
+        flat-out       60     0        0        0.00       0        0.0          21.0
+        capped         60     0        0        0.00       0        0.0          20.6
+
+      menu, cover
+        governor  on time  late  dropped  charged Wh  swings  ripple °C  peak case °C
+        flat-out       60     0        0        0.00       0        0.0          21.0
+        capped         60     0        0        0.00       0        0.0          20.6
+
+      Overall (menu), with a case limit of 44 °C
+        governor  missed frames  share  charged Wh
+        flat-out              0   0.0%        0.00  safe
+        capped                0   0.0%        0.00  safe
+
+      Over all scenarios, flat-out is ruled out: fails 2 of 4 runs; shut down in game, cover
+      Recommended: capped
+
+      """
+    expect compare_with("-s menu") == CommandResult { stdout }
   })
 }

@@ -1,9 +1,12 @@
 // What `compare` prints and recommends, with no scenario named.
 import server/scenarios { CommandResult, run_command, write_file }
-import /src/fixtures { base_study, game_study, round_handset, steady_phase, tiny_study }
+import /src/fixtures {
+  base_study, game_study, round_handset, short_study, steady_phase, tiny_study,
+}
 import /src/governor { Governor }
 import /src/handset { Handset, Level, Panel, Part, Store }
 import /src/main { with_study }
+import /src/sharing { Weights }
 import /src/study
 import /src/workload { Phase }
 
@@ -85,5 +88,42 @@ test "a governor that is just fast enough can be recommended" with scenarios {
     Map.of_pairs([("capped", Governor { max_watts: 1.7 }), ("flat-out", Governor {})])
   with_study(study.format(studied), () => {
     expect run_command("compare study.json") == CommandResult { stdout: round_report }
+  })
+}
+
+test "the way of sharing trades frames for charge" with scenarios {
+  capped = Governor { max_watts: 3, headroom_percent: 0 }
+  weights = Weights { computing: 3, graphics: 2, charging: 1 }
+  var studied = short_study(seconds: 20)
+  studied.governors = Map.of_pairs([
+    ("frames", capped),
+    ("charger", Governor { ..capped, sharing: :charging_first }),
+    ("split", Governor { ..capped, sharing: :weighted(weights) }),
+  ])
+
+  with_study(study.format(studied), () => {
+    stdout = """
+      game, open air
+        governor  on time  late  dropped  charged Wh  swings  ripple °C  peak case °C
+        frames        447   153        0        0.00       0        0.0          32.7
+        charger         0   519       81        0.10       0        0.0          33.8
+        split         355   244        1        0.03       0        0.0          33.0
+
+      game, cover
+        governor  on time  late  dropped  charged Wh  swings  ripple °C  peak case °C
+        frames        447   153        0        0.00       0        0.0          34.0
+        charger         0   519       81        0.10       0        0.0          35.2
+        split         355   244        1        0.03       0        0.0          34.3
+
+      Overall, with a case limit of 39 °C
+        governor  missed frames   share  charged Wh
+        frames              306   25.5%        0.00  safe
+        charger           1,200  100.0%        0.20  safe
+        split               490   40.8%        0.07  safe
+
+      Recommended: frames
+
+      """
+    expect run_command("compare study.json") == CommandResult { stdout }
   })
 }

@@ -4,20 +4,13 @@ import sim
 import server/scenarios {
   CommandResult, read_file, remove_file, run_command, start_command, write_file,
 }
-import /src/fixtures { base_json, base_study, edited }
+import /src/fixtures { base_json, base_study, edited, short_study }
 import /src/main { tune_with, with_study }
-import /src/study { Study }
+import /src/study
 
 const tune_burst = "-g burst --vary zones[0].trip_c=36:40:1.5 --vary zones[0].release_c=35,37.5"
 
 const study_changed = "warmphone: the study changed after it was read, so nothing was saved\n"
-
-// The base study with its game cut to a second, for a test that runs a command many times.
-fn brief_study() -> Study {
-  var studied = base_study()
-  studied.scenarios["game"].phases[0].seconds = 1
-  studied
-}
 
 fn link_to_study(path: Path) {
   with FileControl = scenarios.SceneFileControl {} { file_details.make_symlink("study.json", path) }
@@ -186,13 +179,13 @@ test "the winner is saved even if the reader goes away" with scenarios {
 }
 
 test "a study that's saved over itself survives a crash or a failing disk" with scenarios {
-  with_study(study.format(brief_study()), () => {
+  with_study(study.format(short_study(seconds: 1)), () => {
     scenarios.check_all_or_nothing("tune study.json -g burst --vary max_watts=1 --save study.json")
   })
 }
 
 test "two runs that save to one file at once leave one of their studies, whole" with scenarios {
-  with_study(study.format(brief_study()), () => {
+  with_study(study.format(short_study(seconds: 1)), () => {
     scenarios.check_concurrent(
       "tune study.json -g burst --vary max_watts=1 --save tuned.json",
       "tune study.json -g steady --vary max_watts=1 --save tuned.json",
@@ -227,8 +220,8 @@ test "at whatever moment the study is changed or removed, only the save's last i
     ("link.json", "study.json"),
   )
 
-  original = study.format(brief_study())
-  var lowered = brief_study()
+  original = study.format(short_study(seconds: 1))
+  var lowered = short_study(seconds: 1)
   lowered.handset.case_limit_c = 38.0
   changed = each(some(study.format(lowered)), none)
   with_study(original, () => {
@@ -247,7 +240,7 @@ test "at whatever moment the study is changed or removed, only the save's last i
 test "two tunings that save over one study, however they overlap, lose neither winner unsaid"
     with scenarios {
   saved_path = each("study.json", "link.json")
-  with_study(study.format(brief_study()), () => {
+  with_study(study.format(short_study(seconds: 1)), () => {
     link_to_study("link.json")
     scenarios.check_concurrent(
       "tune study.json -g burst --vary max_watts=1 --save {saved_path}",

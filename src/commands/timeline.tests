@@ -1,6 +1,7 @@
 // What `timeline` draws.
 import server/scenarios { CommandResult, run_command }
-import /src/fixtures { game_study, one_speed_handset, steady_phase, tiny_study }
+import /src/fixtures { game_study, one_speed_handset, short_study, steady_phase, tiny_study }
+import /src/governor { Governor }
 import /src/main { with_study }
 import /src/study
 import /src/workload { FrameWork, Megacycles, Phase }
@@ -69,5 +70,29 @@ test "a column of two seconds is full at 99% of its frames, and not at 98.75%" w
 
       """
     expect run_command("timeline study.json --scenario game --cover") == CommandResult { stdout }
+  })
+}
+
+test "the timeline shows bursts beside a governor that's too hot, and then a rest" with scenarios {
+  var studied = short_study(seconds: 55)
+  studied.governors =
+    Map.of_pairs([("flat-out", Governor {}), ("burst", copy studied.governor("burst"))])
+  studied.scenarios["game"].charge_watt_hours = 0
+  studied.scenarios["game"].phases.push(Phase { seconds: 10 })
+  with_study(study.format(studied), () => {
+    stdout = """
+      game, cover: 65 s, at 2 s a column
+      Bars show 0 to 100% on time (█ is 99% or more), 0 to 2.9 W of heat, and a case at 25 to 39 °C (! is over).
+
+      flat-out  on time  ████████████████████████████·····
+                heat     ███████████████████████████▄▁▁▁▁▁
+                case     ▂▂▃▄▄▅▅▆▆▇▇▇▇███!!!!!!!!!!!!!!▇▇▆
+
+      burst     on time  ██████████▃▁▁▁▁▁▁▇███▆▁▁▁▁▁▁·····
+                heat     ██████████▄▃▃▃▃▃▃████▇▃▃▃▃▃▂▁▁▁▁▁
+                case     ▂▂▃▄▄▅▅▆▆▇▇▇▆▆▆▅▅▅▆▆▆▇▇▆▆▆▅▅▅▅▄▄▄
+
+      """
+    expect run_command("timeline study.json -s game --cover") == CommandResult { stdout }
   })
 }

@@ -1,7 +1,10 @@
 // What `tune` prints and recommends.
 import server/scenarios { CommandResult }
-import /src/fixtures { base_json, edited }
+import /src/fixtures { base_json, edited, short_study }
+import /src/governor { Governor }
 import /src/main { refusal, tune_with, with_study }
+import /src/sharing { Weights }
+import /src/study
 
 test "tune recommends the best combination that's safe" with scenarios {
   with_study(base_json, () => {
@@ -45,6 +48,33 @@ test "tune skips a combination that can't release" with scenarios {
       """
     expect tune_with("-g burst --vary zones[0].trip_c=36:40:1.5 --vary zones[0].release_c=35,37.5")
       == CommandResult { stdout }
+  })
+}
+
+test "tune varies a weight, and a setting that the study leaves out" with scenarios {
+  weights = Weights { computing: 3, graphics: 2, charging: 1 }
+  var studied = short_study(seconds: 40)
+  studied.governors["split"] = Governor {
+    ..studied.governor("steady"),
+    sharing: :weighted(weights),
+  }
+
+  with_study(study.format(studied), () => {
+    stdout = """
+      Tuning split, with a case limit of 39 °C, a margin of 0 °C and a minimum charge of 0 Wh
+        try    sharing.charging  zones[0].watts_per_c_second  missed frames  share  charged Wh  peak case °C
+        given                 1                            0          1,210  50.4%        0.16          35.7  passes
+        1                     1                         0.01            699  29.1%        0.17          38.3  passes
+        2                     1                         0.05            331  13.8%        0.17          40.3  fails 1 of 2 runs; too hot in game, cover
+        3                     9                         0.01          1,469  61.2%        0.40          38.1  passes
+        4                     9                         0.05            951  39.6%        0.40          40.7  fails 1 of 2 runs; too hot in game, cover
+
+      Recommended: sharing.charging=1 zones[0].watts_per_c_second=0.01
+
+      """
+    expect tune_with(
+      "-g split --vary sharing.charging=1,9 --vary zones[0].watts_per_c_second=0.01,0.05"
+    ) == CommandResult { stdout }
   })
 }
 
@@ -134,5 +164,12 @@ test "a margin or a charge that's negative or unreadable is refused" with scenar
       == refusal("{option}: can't be negative")
     expect tune_with("-g burst --vary max_watts=1 {option} NaN")
       == refusal("{option}: must be a plain decimal number")
+  })
+}
+
+test "tune refuses 10,001 combinations, though all of them would be skipped" with scenarios {
+  with_study(base_json, () => {
+    expect tune_with("-g burst --vary zones[0].release_c=40:112:1 --vary max_watts=1:137:1")
+      == refusal("--vary max_watts: makes more than 10,000 combinations")
   })
 }
