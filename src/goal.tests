@@ -1,21 +1,11 @@
-import ./frames { Tally }
-import ./simulation { Outcome }
-import ./verdict { Trial }
+import ./trials { entry_of, trial }
 
 // An entry with a cool run, and then one with this peak. Each charges `charged` mWh.
 fn entry(peak_case_c: F64, charged: Int = 0, has_shut_down: Bool = false) -> Entry {
-  outcome = Outcome {
-    frames: Tally {},
-    peak_case_c,
-    allowance_swings: 0,
-    case_ripple_c: 0.0,
-    has_shut_down,
-    charged_milliwatt_hours: charged,
-  }
-
-  outcomes = [Outcome { ..outcome, peak_case_c: -50.0, has_shut_down: false }, outcome]
-  trials = outcomes.map(each => Trial { scenario: "game", enclosure: :cover, outcome: each })
-  Entry { governor: "any", trials }
+  entry_of([
+    trial(-50.0, charged: charged),
+    trial(peak_case_c, charged: charged, has_shut_down: has_shut_down),
+  ])
 }
 
 test "safety comes first, then the margin, and then the charge" {

@@ -1,5 +1,5 @@
 import ./frames { Tally }
-import ./simulation { Outcome }
+import ./trials { trial }
 
 fn second(frames: Tally, heat_watts: F64, peak_case_c: F64) -> Second {
   Second {
@@ -14,16 +14,8 @@ fn second(frames: Tally, heat_watts: F64, peak_case_c: F64) -> Second {
 }
 
 fn lane(governor: Str, seconds: List<Second>) -> Lane {
-  outcome = Outcome {
-    frames: Tally {},
-    peak_case_c: 0.0,
-    allowance_swings: 0,
-    case_ripple_c: 0.0,
-    has_shut_down: false,
-    charged_milliwatt_hours: 0,
-  }
-
-  Lane { governor, run: Run { outcome, seconds } }
+  // Only the seconds are drawn.
+  Lane { governor, run: Run { outcome: trial(0.0).outcome, seconds } }
 }
 
 test "lanes share their scales, and mark a rest and a broken limit" {

@@ -1,24 +1,10 @@
 import ./handset { Link }
 import ./setups { Setup }
-import ./simulation { Outcome }
 import ./frames { Tally }
-import ./verdict { Trial }
+import ./trials { entry_of, trial }
 
 fn ran(peak_case_c: F64, frames: Tally, charged: Int = 1) -> Try {
-  outcome = Outcome {
-    frames,
-    peak_case_c,
-    allowance_swings: 0,
-    case_ripple_c: 0.0,
-    has_shut_down: false,
-    charged_milliwatt_hours: charged,
-  }
-
-  entry = Entry {
-    governor: "any",
-    trials: [Trial { scenario: "game", enclosure: :cover, outcome }],
-  }
-
+  entry = entry_of([trial(peak_case_c, frames, charged)])
   Try { values: [], tested: Tested { governor: Governor {}, entry } }
 }
 

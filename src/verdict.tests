@@ -1,26 +1,10 @@
-fn trial(
-  peak_case_c: F64,
-  frames: Tally = Tally {},
-  charged: Int = 0,
-  has_shut_down: Bool = false,
-) -> Trial {
-  outcome = Outcome {
-    frames,
-    peak_case_c,
-    allowance_swings: 0,
-    case_ripple_c: 0.0,
-    has_shut_down,
-    charged_milliwatt_hours: charged,
-  }
-
-  Trial { scenario: "game", enclosure: :cover, outcome }
-}
+import ./trials { entry_of, trial }
 
 fn Trial.elsewhere(self) -> Trial { Trial { ..self, scenario: "other" } }
 
 // Only the scenario "game" is chosen.
 fn winner(trials: [List<Trial>]) -> Size? {
-  entries = trials.map(own => Entry { governor: "any", trials: own })
+  entries = trials.map(entry_of)
   recommend(entries, entries.map(entry => entry.within(Set.of(["game"]))), 44.0)
 }
 
