@@ -3,7 +3,7 @@
 // playback of frames, the order of sharing and the count of swings, which have their own tests.
 import ./frames { Frame, Tally }
 import ./handset { Level, Role, Watts }
-import ./setups { Setup }
+import ./setups { Setup, Wiring }
 import ./sharing { Bid }
 import ./simulation { Second }
 import ./swings { Swings }
@@ -343,6 +343,10 @@ fn expect_same_run(setup: Setup) {
 }
 
 // A quick `stet test` tries few inputs for a slow test, so these seeds are always tried.
-test "the first setups run as the plain model does" { expect_same_run(Setup(u64(each(0..30)))) }
+test "the first setups run as the plain model does" {
+  expect_same_run(Setup(u64(each(0..30)), each(Wiring.as_drawn, :sound)))
+}
 
-test "any setup runs as the plain model does" (seed: u64) { expect_same_run(Setup(seed)) }
+test "any setup runs as the plain model does" (seed: u64) {
+  expect_same_run(Setup(seed, :as_drawn))
+}

@@ -1,6 +1,5 @@
 // Tests `compare` in chosen scenarios, on made-up phones.
 import ./body { Enclosure }
-import ./handset { Handset, Link }
 import ./setups { Setup }
 import ./simulation { Scenario }
 import ./study { Study }
@@ -9,10 +8,9 @@ const names: List<Text> = ["c", "a", "b"]
 
 fn made_up_study(seed: u64) -> Study {
   setups = List.filled_by(3, i => Setup(seed +% u64(i)))
-  links = ["a", "b", "c"].map(name => Link { from: name, to: "d", watts_per_c: 0.3 })
   air_c = setups[0].scenario.air_c
   Study {
-    handset: Handset { ..setups[0].handset, links: copy links[..] },
+    handset: setups[0].handset,
     governors: Map.of([0, 1, 2], i => ("g{i}", copy setups[i].governor)),
     scenarios: Map.of([0, 1, 2], i => (copy names[i], Scenario { ..setups[i].scenario, air_c })),
   }

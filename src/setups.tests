@@ -7,6 +7,7 @@ import ./handset { Handset, Level, Link, Panel, Part, Store, Watts }
 import ./sensor { Sensor }
 import ./sharing { Sharing, Weights }
 import ./simulation { Run, Scenario, WattHours }
+import ./wiring
 import ./workload { FrameWork, Megacycles, Phase }
 import ./zone { Pi, Ramp, Trip, Zone }
 
@@ -15,10 +16,16 @@ const sensor_names: List<Text> = ["near", "far"]
 
 pub data Setup { handset: Handset, governor: Governor, scenario: Scenario, enclosure: Enclosure }
 
-pub fn Setup.new(seed: u64) -> Setup {
+// How much is mended of a phone whose links were drawn at random.
+pub type Wiring =
+  | as_drawn     // It may have any slip, so the commands usually refuse it.
+  | linked_once  // No link is repeated or runs from a store to itself, but stores may be cut off.
+  | sound        // The commands accept it.
+
+pub fn Setup.new(seed: u64, mended: Wiring = :sound) -> Setup {
   var rng = random.new(seed)
   air_c = between(edit rng, 10.0, 40.0)
-  Setup {
+  var setup = Setup {
     handset: random_handset(edit rng, air_c),
     governor: random_governor(edit rng, air_c),
     scenario: Scenario {
@@ -29,9 +36,41 @@ pub fn Setup.new(seed: u64) -> Setup {
     },
     enclosure: one_of(edit rng, Enclosure.all),
   }
+
+  if mended is not :as_drawn { drop_extra_links(edit setup.handset) }
+  if mended is :sound { join_cut_off_stores(edit setup.handset, edit rng) }
+  setup
 }
 
+// The phone needn't be sound. `simulation.run` asks for that only to prove that the commands refuse
+// the others, and a `proved require` is never tested. Heat moves through any links, so a test of
+// the physics can use phones as they're drawn, which have the widest range of shapes.
 pub fn Setup.run(self) -> Run { simulation.run(@handset, @governor, @scenario, @enclosure) }
+
+fn drop_extra_links(edit handset: Handset) {
+  var pairs = Set<List<Text>>()
+  handset.links.retain(link => link.from != link.to and pairs.add([link.from, link.to].sorted()))
+}
+
+// Links stores in a random order, and stops as soon as the phone is sound.
+fn join_cut_off_stores(edit handset: Handset, edit rng: Rng) {
+  var pairs = List<(Text, Text)>()
+  for i, from in store_names {
+    for to in store_names[i + 1..] { pairs.push((from, to)) }
+  }
+
+  rng.shuffle(edit pairs)
+  for (from, to) in pairs {
+    if is_accepted(handset) { return }
+    handset.links.push(Link { from, to, watts_per_c: between(edit rng, 0.0, 1.0) })
+    drop_extra_links(edit handset)
+  }
+}
+
+fn is_accepted(handset: Handset) -> Bool {
+  wiring.check(handset) catch _ { return false }
+  true
+}
 
 fn random_handset(edit rng: Rng, air_c: F64) -> Handset {
   surely_case = one_of(edit rng, store_names)
@@ -162,11 +201,18 @@ fn watts_below(edit rng: Rng, milliwatts: Int) -> Watts { Watts.units(rng.below(
 fn one_of<T: Copy>(edit rng: Rng, choices: [T]) -> T { choices[rng.below(choices.size)] }
 
 test "the setups reach every kind of event, so the tests that use them aren't idle" {
-  outcomes = List.filled_by(100, seed => Setup(u64(seed)).run().outcome)
+  mended = each(Wiring.as_drawn, :sound)
+  outcomes = List.filled_by(100, seed => Setup(u64(seed), mended).run().outcome)
   expect 10 <= outcomes.count(outcome => outcome.has_shut_down) <= 50
   expect outcomes.count(outcome => outcome.frames.late > 0) >= 10
   expect outcomes.count(outcome => outcome.frames.missed() == 0) >= 10
   expect outcomes.count(outcome => outcome.allowance_swings > 0) >= 5
   expect outcomes.count(outcome => outcome.case_ripple_c > 0.0) >= 10
   expect outcomes.count(outcome => outcome.charged_milliwatt_hours > 0) >= 10
+}
+
+test "the sound phones are all accepted, and range from two pieces to two rings" {
+  handsets = List.filled_by(200, seed => Setup(u64(seed)).handset)
+  expect handsets.all(is_accepted)
+  expect Set.of(handsets.map(handset => handset.links.size)).has_all(Set.of([2, 3, 4, 5]))
 }

@@ -67,7 +67,7 @@ spec fn stays_on(handset: Handset, history: [List<F64>]) -> Bool {
 }
 
 pub fn run(handset: Handset, governor: Governor, scenario: Scenario, enclosure: Enclosure) -> Run {
-  // No command runs a miswired phone.
+  // No command runs a miswired phone. The run itself works with any links, as some tests rely on.
   proved require wiring.is_sound(handset)
 
   // Every frame of the scenario is counted exactly once.

@@ -437,7 +437,7 @@ fn Phone.weigh_rises(self, per_c: [F64], air_c: F64) -> F64 {
 test "in every second of a run, the heat that's reported is in the stores or went to the air" (
   seed: u64,
 ) {
-  var setup = Setup(seed)
+  var setup = Setup(seed, :as_drawn)
   for edit phase in setup.scenario.phases {
     if phase.fps > 0 { phase.fps = steps_per_second }
   }

@@ -1,6 +1,5 @@
 import tasks
 import ./fixtures { base_json, edited, tiny_handset, tiny_study }
-import ./handset { Link }
 import ./setups { Setup }
 
 // The base study is given a lone store, "spare", for an extra link to run to, and a governor with
@@ -155,10 +154,12 @@ test "a field that's left out has the default that README.md gives" {
 }
 
 test "a study reads back just as it was written out, in the same order" (seed: u64) {
-  setup = Setup(seed)
-  links = ["a", "b", "c"].map(name => Link { from: name, to: "d", watts_per_c: 1e-300 })
+  var setup = Setup(seed)
+
+  // If this were written as 0, it would no longer join its stores.
+  if edit setup.handset.links.get(0) is some(link) { link.watts_per_c = 1e-300 }
   written = Study {
-    handset: Handset { ..setup.handset, links: copy links[..] },
+    handset: setup.handset,
     governors: Map.of_pairs([("z\"\u{1b}é", setup.governor), ("a", Governor {})]),
     scenarios: Map.of_pairs([("s", Scenario { ..setup.scenario, seed })]),
   }

@@ -1,4 +1,4 @@
-import ./handset { Link }
+import ./handset { Watts }
 import ./setups { Setup }
 import ./frames { Tally }
 import ./trials { entry_of, trial }
@@ -35,15 +35,14 @@ test "tune agrees with compare on governors copied by hand, and so does the stud
 ) {
   setup = Setup(seed)
   var governors: Map<Text, Governor> = Map.of_pairs([("given", setup.governor)])
-  for cap in [handset.Watts.units(4500), handset.Watts.units(1250)] {
+  for cap in [Watts.units(4500), Watts.units(1250)] {
     for period_ms in [20, 500] {
       governors["{cap} {period_ms}"] = Governor { ..setup.governor, max_watts: cap, period_ms }
     }
   }
 
-  links = ["a", "b", "c"].map(name => Link { from: name, to: "d", watts_per_c: 0.3 })
   by_hand = Study {
-    handset: handset.Handset { ..setup.handset, links: copy links[..] },
+    handset: setup.handset,
     governors,
     scenarios: Map.of_pairs([("s", setup.scenario)]),
   }

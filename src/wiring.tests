@@ -80,9 +80,7 @@ test "a long chain joins in whatever order it's listed, and any gap in it is fou
 // A made-up phone with four stores, and no link that's repeated or runs from a store to itself.
 // About a quarter of its links conduct nothing, and half of its stores have no background heat.
 fn made_up_handset(seed: u64) -> Handset {
-  var handset = Setup(seed).handset
-  var pairs = Set<List<Text>>()
-  handset.links.retain(link => link.from != link.to and pairs.add([link.from, link.to].sorted()))
+  var handset = Setup(seed, :linked_once).handset
   for edit link in handset.links {
     if link.watts_per_c < 0.25 { link.watts_per_c = 0.0 }
   }
