@@ -4,6 +4,7 @@ import ./body { Enclosure }
 import ./goal { Goal }
 import ./governor { Governor }
 import ./number { Number }
+import ./ranking
 import ./simulation
 import ./study { Study }
 import ./sweep { Candidate }
@@ -101,18 +102,8 @@ fn run(study: Study, name: Str, candidate: Candidate) -> Try {
 fn choose(tries: [Try], goal: Goal) -> Size? {
   claim is_best(result, tries, goal)
 
-  var best: Size? = none
-  for i, each in tries {
-    tested = each.tested else continue
-    if goal.grade(tested.entry) != :passes { continue }
-    if best is some(j)
-        and tries[j].tested is some(leader)
-        and not tested.entry.beats(leader.entry) {
-      continue
-    }
-
-    best = i
-  }
-
-  best
+  ranking.best(tries.map(each => {
+    entry = (try each.tested).entry
+    if goal.grade(entry) is :passes { some(entry.score()) } else { none }
+  }))
 }

@@ -3,6 +3,7 @@ import ./body { Enclosure }
 import ./frames { Tally }
 import ./governor { Governor }
 import ./handset { Celsius }
+import ./ranking { Score }
 import ./simulation { Outcome }
 import ./study { Study }
 import ./wiring
@@ -172,6 +173,17 @@ pub fn Entry.charged_milliwatt_hours(self) -> Int {
   @trials.sum(trial => trial.outcome.charged_milliwatt_hours)
 }
 
+pub fn Entry.score(self) -> Score {
+  claim result.missed == missed_frames(self)
+
+  frames = @frames()
+  Score {
+    missed: frames.missed(),
+    dropped: frames.dropped,
+    milliwatt_hours: @charged_milliwatt_hours(),
+  }
+}
+
 pub spec fn missed_frames(entry: Entry) -> Int {
   entry.trials.sum(trial => trial.outcome.frames.late + trial.outcome.frames.dropped)
 }
@@ -188,14 +200,9 @@ fn recommend(entries: [Entry], counted: [Entry], limit_c: Celsius) -> Size? {
     }
   }
 
-  var best: Size? = none
-  for i, entry in entries {
-    if not entry.is_safe(limit_c) { continue }
-    if best is some(leader) and not counted[i].beats(counted[leader]) { continue }
-    best = i
-  }
-
-  best
+  ranking.best(List.filled_by(entries.size, i => {
+    if entries[i].is_safe(limit_c) { some(counted[i].score()) } else { none }
+  }))
 }
 
 // The governors that are safe in the chosen scenarios but fail in another, in the study's order.
@@ -218,11 +225,4 @@ pub fn Verdict.ruled_out(self, limit_c: Celsius) -> List<Entry> {
   }
 
   found
-}
-
-pub fn Entry.beats(self, other: Entry) -> Bool { @rank() < other.rank() }
-
-fn Entry.rank(self) -> (Int, Int, Int) {
-  frames = @frames()
-  (frames.missed(), frames.dropped, -@charged_milliwatt_hours())
 }
