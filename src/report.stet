@@ -9,15 +9,16 @@ import ./tuning { Tuning }
 import ./verdict { Entry, Trial, Verdict }
 
 pub fn format(verdict: Verdict, limit_c: Celsius) -> Text {
+  counted = verdict.counted()
   var text = ""
 
   // Every entry has the same trials, in the same order.
-  for i, trial in verdict.counted[0].trials {
-    text.add("{heading(trial)}\n{trial_table(verdict.counted, i, limit_c)}\n")
+  for i, trial in counted[0].trials {
+    text.add("{heading(trial)}\n{trial_table(counted, i, limit_c)}\n")
   }
 
   text.add("{overall_title(verdict)}, with a case limit of {limit_c} °C\n")
-  text.add("{overall_table(verdict.counted, limit_c)}\n")
+  text.add("{overall_table(counted, limit_c)}\n")
   for entry in verdict.ruled_out(limit_c) {
     name = printf.replace_control_chars(entry.governor)
     text.add("Over all scenarios, {name} is ruled out: {standing(entry, limit_c)}\n")
@@ -59,9 +60,8 @@ fn trial_table(entries: [Entry], index: Size, limit_c: Celsius) -> Text {
 }
 
 fn overall_title(verdict: Verdict) -> Text {
-  counted = verdict.counted[0].trials
-  if counted.size == verdict.entries[0].trials.size { return "Overall" }
-  names = counted.filter(trial => trial.enclosure == :open_air).map(trial => trial.scenario)
+  names = verdict.scenarios.filter(name => verdict.chosen.has(name))
+  if names.size == verdict.scenarios.size { return "Overall" }
   "Overall ({printf.replace_control_chars(names.join(", "))})"
 }
 

@@ -13,9 +13,12 @@ pub data Trial { scenario: Text, enclosure: Enclosure, outcome: Outcome }
 // One governor's results.
 pub data Entry { governor: Text, trials: List<Trial> }
 
-// `entries` have every run, and say who's safe. `counted` are the same governors with just the runs
-// of the chosen scenarios, by which they're ranked.
-pub data Verdict { entries: List<Entry>, counted: List<Entry>, recommended: Size? }
+pub data Verdict {
+  entries: List<Entry>,   // Each has every run, since any of them can rule its governor out.
+  scenarios: List<Text>,  // These are all of the study's, in its order.
+  chosen: Set<Text>,      // Only the runs in these scenarios count toward a governor's rank.
+  recommended: Size?,
+}
 
 // Every scenario is run, since a governor that fails in any of them can't be recommended.
 pub fn judge(study: Study, chosen: Set<Text>) -> Verdict {
@@ -29,15 +32,7 @@ pub fn judge(study: Study, chosen: Set<Text>) -> Verdict {
       and is_record_of(entry.trials, study, study.governors.values()[i])
   }
 
-  // What's counted for a governor is its runs in the chosen scenarios, unchanged and in order.
-  claim result.counted.size == result.entries.size
-  claim every i, entry in result.entries {
-    result.counted[i].governor == entry.governor
-      and identical(
-        result.counted[i].trials,
-        entry.trials.filter(trial => chosen.has(trial.scenario)),
-      )
-  }
+  claim identical(result.chosen, chosen) and result.scenarios == study.scenarios.keys()
 
   // Whoever follows the recommendation never holds a case that's over the limit.
   claim if result.recommended is some(i) {
@@ -60,13 +55,13 @@ pub fn judge(study: Study, chosen: Set<Text>) -> Verdict {
 
   // If any governor stayed safe, one is recommended, and none of the safe ones missed fewer frames
   // in the chosen scenarios.
-  claim every j, entry in result.entries {
+  claim every entry in result.entries {
     if entry.trials.all(
       trial => trial.outcome.peak_case_c <= study.handset.case_limit_c
         and not trial.outcome.has_shut_down
     ) {
       result.recommended is some(i)
-        and missed_frames(result.counted[i]) <= missed_frames(result.counted[j])
+        and missed_frames_in(result.entries[i], chosen) <= missed_frames_in(entry, chosen)
     }
   }
 
@@ -75,8 +70,7 @@ pub fn judge(study: Study, chosen: Set<Text>) -> Verdict {
     entries.push(Entry { governor: name, trials: try_everywhere(study, entrant) })
   }
 
-  counted = entries.map(entry => entry.within(chosen))
-  recommended = recommend(entries, counted, study.handset.case_limit_c)
+  recommended = recommend(entries, chosen, study.handset.case_limit_c)
   if recommended is some(i) {
     proof peaks_bound_runs(
       entries[i].trials,
@@ -86,7 +80,7 @@ pub fn judge(study: Study, chosen: Set<Text>) -> Verdict {
     )
   }
 
-  Verdict { entries, counted, recommended }
+  Verdict { entries, scenarios: study.scenarios.keys(), chosen, recommended }
 }
 
 pub spec fn is_complete(trials: [Trial], study: Study) -> Bool {
@@ -188,41 +182,53 @@ pub spec fn missed_frames(entry: Entry) -> Int {
   entry.trials.sum(trial => trial.outcome.frames.late + trial.outcome.frames.dropped)
 }
 
-// Returns the position of the safe entry whose counted runs are best. Of equals, it's the first.
-fn recommend(entries: [Entry], counted: [Entry], limit_c: Celsius) -> Size? {
-  require counted.size == entries.size
+spec fn missed_frames_in(entry: Entry, chosen: Set<Text>) -> Int {
+  entry.trials
+    .filter(trial => chosen.has(trial.scenario))
+    .sum(trial => trial.outcome.frames.late + trial.outcome.frames.dropped)
+}
+
+// Returns the position of the safe entry that's best in the chosen scenarios. Of equals, it's the
+// first.
+fn recommend(entries: [Entry], chosen: Set<Text>, limit_c: Celsius) -> Size? {
   claim if result is some(i) { i < entries.size and entries[i].is_safe(limit_c) }
 
   // If any entry is safe, one is recommended, and no safe entry missed fewer frames.
-  claim every j, entry in entries {
+  claim every entry in entries {
     if entry.is_safe(limit_c) {
-      result is some(i) and missed_frames(counted[i]) <= missed_frames(counted[j])
+      result is some(i) and missed_frames_in(entries[i], chosen) <= missed_frames_in(entry, chosen)
     }
   }
 
-  ranking.best(List.filled_by(entries.size, i => {
-    if entries[i].is_safe(limit_c) { some(counted[i].score()) } else { none }
+  ranking.best(entries.map(entry => {
+    if entry.is_safe(limit_c) { some(entry.within(chosen).score()) } else { none }
   }))
+}
+
+// Each governor's results in just the chosen scenarios.
+pub fn Verdict.counted(self) -> List<Entry> {
+  // Those are its runs in the chosen scenarios, unchanged and in order.
+  claim result.size == @entries.size
+  claim every i, entry in @entries {
+    result[i].governor == entry.governor
+      and identical(result[i].trials, entry.trials.filter(trial => @chosen.has(trial.scenario)))
+  }
+
+  @entries.map(entry => entry.within(@chosen))
 }
 
 // The governors that are safe in the chosen scenarios but fail in another, in the study's order.
 pub fn Verdict.ruled_out(self, limit_c: Celsius) -> List<Entry> {
-  require @counted.size == @entries.size
-
   // Every governor that looks safe in the chosen scenarios, and isn't, is listed.
-  claim every i, shown in @counted {
-    if shown.is_safe(limit_c) and not @entries[i].is_safe(limit_c) {
-      any listed in result { identical(listed, @entries[i]) }
+  claim every entry in @entries {
+    if entry.trials.all(trial => trial.is_safe(limit_c) or not @chosen.has(trial.scenario))
+        and not entry.is_safe(limit_c) {
+      any listed in result { identical(listed, entry) }
     }
   }
 
   // No safe governor is.
   claim every listed in result { not listed.is_safe(limit_c) }
 
-  var found = List<Entry>()
-  for i, entry in @counted {
-    if entry.is_safe(limit_c) and not @entries[i].is_safe(limit_c) { found.push(@entries[i]) }
-  }
-
-  found
+  @entries.filter(entry => not entry.is_safe(limit_c) and entry.within(@chosen).is_safe(limit_c))
 }

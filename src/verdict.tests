@@ -4,8 +4,7 @@ fn Trial.elsewhere(self) -> Trial { Trial { ..self, scenario: "other" } }
 
 // Only the scenario "game" is chosen.
 fn winner(trials: [List<Trial>]) -> Size? {
-  entries = trials.map(entry_of)
-  recommend(entries, entries.map(entry => entry.within(Set.of(["game"]))), 44.0)
+  recommend(trials.map(entry_of), Set.of(["game"]), 44.0)
 }
 
 test "one bad run rules a governor out, however well it draws" {
