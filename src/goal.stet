@@ -1,7 +1,7 @@
 // What a try has to do to pass: be safe, keep a margin below the case limit, and charge enough.
 import ./handset { Celsius }
 import ./number { Number }
-import ./study { Invalid }
+import ./usage { BadOption }
 import ./verdict { Entry }
 
 // The margin and the charge are kept as they were asked for, and as a run's figures are counted.
@@ -30,8 +30,8 @@ pub fn Goal.new(limit_c: Celsius, margin: Str, charge: Str) -> Goal {
 
 fn read_amount(option: Str, text: Str) -> Number {
   amount = Number.read(text)
-    else fail Invalid { message: "{option}: must be a plain decimal number" }
-  if amount.is_negative() { fail Invalid { message: "{option}: can't be negative" } }
+    else fail BadOption { message: "{option}: must be a plain decimal number" }
+  if amount.is_negative() { fail BadOption { message: "{option}: can't be negative" } }
   amount
 }
 

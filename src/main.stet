@@ -12,6 +12,7 @@ import ./sweep
 import ./timeline { Lane }
 import ./trace_csv
 import ./tuning
+import ./usage
 import ./verdict
 import ./wiring
 
@@ -177,6 +178,7 @@ fn main() -> u8 {
     return match e {
       io.Error(unreadable) => report_error(exit_bad_input, "{unreadable}")
       study.Invalid(invalid) => report_error(exit_bad_input, invalid.message)
+      usage.BadOption(bad) => report_error(exit_bad_input, bad.message)
     }
   }
 

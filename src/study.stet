@@ -3,6 +3,7 @@ import json { Json }
 import ./governor { Governor }
 import ./handset { Handset }
 import ./simulation { Scenario }
+import ./usage { BadOption }
 import ./wiring { Slip }
 
 pub data Study { handset: Handset, governors: Map<Text, Governor>, scenarios: Map<Text, Scenario> }
@@ -11,6 +12,7 @@ pub data Study { handset: Handset, governors: Map<Text, Governor>, scenarios: Ma
 
 pub Study is Json
 
+// The study itself has a mistake.
 pub data Invalid { message: Text }
 
 // Unknown fields are refused, since a misspelled one would silently change the results.
@@ -102,6 +104,6 @@ pub fn Study.choose_scenarios(self, names: [Text]) -> Set<Text> {
   Set.of(names)
 }
 
-fn not_listed(kind: Str, name: Str, names: [Text]) -> Invalid {
-  Invalid { message: "there's no {kind} named {json.quote(name)}, only {names.join(", ")}" }
+fn not_listed(kind: Str, name: Str, names: [Text]) -> BadOption {
+  BadOption { message: "there's no {kind} named {json.quote(name)}, only {names.join(", ")}" }
 }

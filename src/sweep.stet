@@ -3,7 +3,7 @@ import json
 import ./governor { Governor }
 import ./number { ListError, Number }
 import ./setting { Change, Setting }
-import ./study { Invalid }
+import ./usage { BadOption }
 
 const max_combinations = 10_000
 
@@ -47,7 +47,7 @@ fn read_axis(given: Governor, option: Str, max_values: Size) -> Axis {
   settings = setting.list(given)
   found = settings.first_where(each => each.name == name) else {
     names = settings.map(each => each.name).join(", ")
-    fail Invalid { message: "the governor has no setting named {json.quote(name)}, only {names}" }
+    fail BadOption { message: "the governor has no setting named {json.quote(name)}, only {names}" }
   }
 
   list = written else fail refusal(name, "needs values, as in {name}=VALUES")
@@ -81,6 +81,6 @@ fn describe(error: ListError) -> Text {
   }
 }
 
-fn refusal(subject: Str, reason: Str) -> Invalid {
-  Invalid { message: "--vary {subject}: {reason}" }
+fn refusal(subject: Str, reason: Str) -> BadOption {
+  BadOption { message: "--vary {subject}: {reason}" }
 }
