@@ -53,8 +53,12 @@ pub fn apply(governor: Governor, changes: [Change]) -> Governor? {
       fail BadValue { reason: "{e.reason}" }
     }
 
-    // A zone's own rule is the only one that's about two numbers. It's tested after their ranges.
-    if "{e.reason}" != "needs release_c below trip_c" { panic("the rest of the governor is sound") }
+    // A fault in the zone that holds a setting, and in none of its numbers, is a crossed zone.
+    // That's the only rule about two numbers, and it's tested after their ranges.
+    if not changes.any(change => change.setting.name.starts_with("{e.path}.")) {
+      panic("the rest of the governor is sound")
+    }
+
     return none
   }
 }

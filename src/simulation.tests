@@ -3,7 +3,7 @@ import ./handset { Level, Store, float_watts }
 import ./sensor { Sensor }
 import ./setups { Setup }
 import ./workload { FrameRate, FrameWork, Megacycles, Percent }
-import ./zone { Pi, Ramp, Trip, Zone }
+import ./zone { Law, Pi, Ramp, Trip }
 
 // Ten frames a second. At their top levels, computing is busy half the time and graphics a quarter.
 fn game(seconds: Int) -> Scenario {
@@ -263,8 +263,7 @@ test "a zone winds down by the second, however often its governor decides" {
     watts_per_c_second: 0.1,
   }
 
-  (zone, first_watts) =
-    each((Zone.ramp(ramp), 5.5 - period / 2.0), (Zone.pi(pi), 5.5 + period / 2.0))
+  (zone, first_watts) = each((Law.ramp(ramp), 5.5 - period / 2.0), (Law.pi(pi), 5.5 + period / 2.0))
   played = play(handset, Governor { period_ms, zones: [zone] }, [Phase { seconds: 3 }])
   for i, second in played.seconds {
     expect second.allowance_watts.is_near(first_watts - F64(i), 1e-9)

@@ -2,18 +2,18 @@
 import json { Json }
 import ./handset { Celsius, Watts, float_watts }
 
-pub type Zone = trip(Trip) | ramp(Ramp) | pi(Pi)
-pub Zone is Json { tag = :member("type") }
+pub type Zone = Law where releases_below_trip(it), "needs release_c below trip_c"
+
+pub type Law = trip(Trip) | ramp(Ramp) | pi(Pi)
+pub Law is Json { tag = :member("type") }
 
 pub type Gain = F64 where 0.0 <= it <= 1000.0, "must be 0 to 1000"
 
 // Allows everything until `trip_c`, and then `throttled_watts` until it's back at `release_c`.
 pub data Trip { sensor: Text, trip_c: Celsius, release_c: Celsius, throttled_watts: Watts }
-  where release_c < trip_c, "needs release_c below trip_c"
 
 // Winds the allowance down at or above `trip_c`, and up at or below `release_c`.
 pub data Ramp { sensor: Text, trip_c: Celsius, release_c: Celsius, watts_per_second: Gain }
-  where release_c < trip_c, "needs release_c below trip_c"
 
 // Allows `base_watts`, and more or less by how far and how long it has been from `target_c`.
 pub data Pi {
@@ -24,7 +24,15 @@ pub data Pi {
   watts_per_c_second: Gain = 0.0,
 }
 
-pub fn Zone.sensor(self) -> Str {
+fn releases_below_trip(law: Law) -> Bool {
+  match law {
+    :trip(trip) => trip.release_c < trip.trip_c
+    :ramp(ramp) => ramp.release_c < ramp.trip_c
+    :pi(_) => true
+  }
+}
+
+pub fn Law.sensor(self) -> Str {
   match self {
     :trip(trip) => trip.sensor
     :ramp(ramp) => ramp.sensor
