@@ -1,4 +1,5 @@
-// Reads the command line and the study, and prints what was asked for.
+// Reads the command line and the study, and saves and prints what was asked for. Only `main`
+// touches a file or reports an error. Each command just works out its answer.
 import cli
 import io
 import system
@@ -18,7 +19,19 @@ import ./wiring
 
 // No file is changed in any other way.
 claim never uses files except [files.read, Source.save]
-claim never uses Source.save except [tune]
+
+// Only `tune` leads to a save. What's saved is the study that was read, as `tune` improved it.
+claim before Source.save(origin, _, contents) {
+  any study.parse(read_text) returned studied {
+    read_text == origin.text and any tune(given, _) returned answered {
+      identical(given, studied)
+        and answered.improved is some(improved)
+        and any study.format(saved) returned text {
+          identical(saved, improved) and contents == text.bytes
+        }
+    }
+  }
+}
 
 // Steps heat through an invented phone, and compares the governors that divide its power.
 type Command =
@@ -71,18 +84,31 @@ TuneOptions is cli.Cli {
 const exit_none_recommended = 1
 const exit_bad_input = 2
 const exit_output_lost = 3
+const exit_not_saved = 3
 
-data Answer { text: Text, exit_code: u8 = 0 }
+data Answer {
+  text: Text,
+  exit_code: u8 = 0,
+  improved: Study? = none,  // This is the study with the winner of a tuning added.
+}
 
-fn answer(command: Command) -> Answer {
+fn Command.study_path(self) -> Path {
+  match self {
+    :compare(file, _) | :timeline(file, _) | :trace(file, _) | :tune(file, _) => file.path()
+  }
+}
+
+fn Command.save_path(self) -> Path? {
+  if self is :tune(_, options) { options.save?.path() } else { none }
+}
+
+fn answer(command: Command, study_json: Str) -> Answer {
+  studied = study.parse(study_json)
   match command {
-    :compare(file, options) => compare(load(file), options)
-    :timeline(file, options) => Answer { text: draw_timeline(load(file), options) }
-    :trace(file, options) => Answer { text: trace_run(load(file), options) }
-    :tune(file, options) => {
-      origin = Source.read(file.path(), options.save?.path())
-      tune(study.parse(origin.text), origin, options)
-    }
+    :compare(_, options) => compare(studied, options)
+    :timeline(_, options) => Answer { text: draw_timeline(studied, options) }
+    :trace(_, options) => Answer { text: trace_run(studied, options) }
+    :tune(_, options) => tune(studied, options)
   }
 }
 
@@ -124,45 +150,29 @@ fn trace_run(studied: Study, options: TraceOptions) -> Text {
   trace_csv.format(simulation.run(studied.handset, entrant, scenario, enclosure(options.cover)))
 }
 
-fn tune(studied: Study, origin: Source, options: TuneOptions) -> Answer {
+fn tune(studied: Study, options: TuneOptions) -> Answer {
   proved require wiring.is_sound(studied.handset)
 
-  // What's saved is this study, with a winner that passes added, and nothing else changed.
-  claim before Source.save(_, _, contents) {
+  // The improved study is this one, with a winner that passes added, and nothing else changed.
+  claim if succeeds and result.improved is some(improved) {
     any tuning.tune(tried, name, _, aim) returned tuned {
       identical(tried, studied)
         and tuned.winner is some(i)
         and tuned.tries[i].tested is some(won)
         and aim.is_met_by(won.entry)
-        and any study.format(saved) returned text {
-          contents == text.bytes and study.adds_governor(saved, studied, name, won.governor)
-        }
+        and study.adds_governor(improved, studied, name, won.governor)
     }
   }
 
   planned = sweep.plan(studied.governor(options.governor), options.vary)
   aim = Goal(studied.handset.case_limit_c, options.margin, options.charge)
   tuned = tuning.tune(studied, "{options.governor}-tuned", planned.candidates, aim)
-  text = report.format_tuning(options.governor, planned.settings, tuned, aim)
-  improved = tuned.add_winner_to(studied)
-    else return Answer { text, exit_code: exit_none_recommended }
-
-  // This comes before the printing, which a reader that goes away would cut short.
-  if options.save is some(file) {
-    origin.save(file.path(), study.format(improved)) catch e {
-      message: Text = match e {
-        source.Changed(_) => "the study changed after it was read, so nothing was saved"
-        io.Error(unwritable) => "the study wasn't saved: {unwritable}"
-      }
-
-      return Answer { text, exit_code: report_error(exit_output_lost, message) }
-    }
+  Answer {
+    text: report.format_tuning(options.governor, planned.settings, tuned, aim),
+    exit_code: if tuned.winner is none { exit_none_recommended } else { 0 },
+    improved: tuned.add_winner_to(studied),
   }
-
-  Answer { text }
 }
-
-fn load(file: cli.File) -> Study { study.parse(io.read_text(file.path())) }
 
 fn enclosure(has_cover: Bool) -> Enclosure {
   if has_cover { :cover } else { :open_air }
@@ -174,11 +184,27 @@ fn report_error(exit_code: u8, message: Str) -> u8 {
 
 fn main() -> u8 {
   command = cli.read<Command>("warmphone") catch e { return cli.report(e) }
-  answered = answer(command) catch e {
+  target = command.save_path()
+  origin = Source.read(command.study_path(), target) catch e {
+    return report_error(exit_bad_input, "{e}")
+  }
+
+  answered = answer(command, origin.text) catch e {
     return match e {
-      io.Error(unreadable) => report_error(exit_bad_input, "{unreadable}")
       study.Invalid(invalid) => report_error(exit_bad_input, invalid.message)
       usage.BadOption(bad) => report_error(exit_bad_input, bad.message)
+    }
+  }
+
+  // Saving comes before the printing, which a reader that goes away would cut short. The results
+  // are printed even if it fails.
+  var exit_code = answered.exit_code
+  if target is some(path) and answered.improved is some(improved) {
+    origin.save(path, study.format(improved)) catch e {
+      exit_code = report_error(exit_not_saved, match e {
+        source.Changed(_) => "the study changed after it was read, so nothing was saved"
+        io.Error(unwritable) => "the study wasn't saved: {unwritable}"
+      })
     }
   }
 
@@ -186,5 +212,5 @@ fn main() -> u8 {
     return report_error(exit_output_lost, "the output is incomplete: {e}")
   }
 
-  answered.exit_code
+  exit_code
 }
