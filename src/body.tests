@@ -1,8 +1,9 @@
 import ./fixtures { tiny_handset }
+import ./units
 
 // Runs computing at its top level, with the other parts idle, until nothing changes.
 fn Body.settle(edit self) {
-  for _ in 0..500 * heat.steps_per_second { _ = @step([1, 0, 0], [1.0, 0.0, 0.0]) }
+  for _ in 0..500 * units.steps_per_second { _ = @step([1, 0, 0], [1.0, 0.0, 0.0]) }
 }
 
 test "the cover adds its contact resistance to the way out" {

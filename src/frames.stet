@@ -1,13 +1,12 @@
 // Draws frames, and counts each one as on time, late or dropped.
 import ./instant { Instant }
-import ./work { Speed }
+import ./units { Speed }
 
 // The cycles that each processor has to do, in 1/fps seconds. They work side by side, and the frame
 // is shown when both have finished.
 pub data Frame { computing: Size, graphics: Size, fps: Size } where fps > 0
 
-// What's left of a frame, in beats. A beat is 1/fps of a cycle, so a processor has a whole number
-// of them in each microsecond, and in each of the frame's intervals.
+// What's left of a frame, in beats, which units.stet explains.
 data Job {
   computing: Size,
   graphics: Size,

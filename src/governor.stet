@@ -5,7 +5,7 @@ import ./demand { Need }
 import ./handset { Handset, Level, Role, Watts, float_watts }
 import ./sensor { Milliseconds }
 import ./sharing { Bid, Sharing }
-import ./work { Speed }
+import ./units { Speed }
 import ./workload { Percent }
 import ./zone { Control, Zone }
 

@@ -2,7 +2,7 @@
 import json { Json }
 import ./heat { Capacity, Conductance }
 import ./sensor { Sensor }
-import ./work { Speed }
+import ./units { Speed }
 
 pub type Celsius = F64 where -50.0 <= it <= 200.0, "must be -50 to 200"
 pub type Watts = Decimal(3) where 0 <= it <= 1000  // Its units are milliwatts.

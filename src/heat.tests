@@ -1,7 +1,8 @@
 import random
+import ./units
 
 fn Network.heat_for(edit self, seconds: Int, watts: [F64]) {
-  for _ in 0..seconds * steps_per_second { @step(watts) }
+  for _ in 0..seconds * units.steps_per_second { @step(watts) }
 }
 
 test "one store follows the textbook curve" {
@@ -45,7 +46,7 @@ fn expect_to_settle_from_below(seed: u64) {
 
   watts = List.filled_by(last + 1, i => if i == 0 { F64(rise_c * to_air) / 100.0 } else { 0.0 })
   var network = Network(stores, links, F64(air_c)), peak = F64(air_c)
-  for _ in 0..3000 * steps_per_second {
+  for _ in 0..3000 * units.steps_per_second {
     network.step(watts)
     peak = max(peak, network.celsius(last))
   }
@@ -99,7 +100,7 @@ test "no store's rise gets so small that arithmetic on it is slow" (
   links = joins.map(((from, to, conductance)) => Link { from, to, conductance })
   var network = Network(stores, links, 0.0)
   network.step(heating.map(watts => F64(watts)))
-  for _ in 0..10 * steps_per_second {
+  for _ in 0..10 * units.steps_per_second {
     network.step([0.0; 4])
 
     // A step multiplies rises by small weights, and those products mustn't be subnormal either.

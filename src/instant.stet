@@ -1,5 +1,5 @@
 // A time within a step of heat, as an exact fraction of microseconds since the step began.
-import ./work { Speed }
+import ./units { Speed }
 
 pub type Instant { pub readonly count: Size, pub readonly per_micro: Size } where per_micro > 0
 
@@ -15,7 +15,7 @@ pub fn Instant.is_before(self, other: Instant) -> Bool {
   i128(@count) * other.per_micro < i128(other.count) * @per_micro
 }
 
-// How many times 1/fps of a cycle has gone by since the step began, at this many MHz.
+// How many beats have gone by since the step began, at this many MHz.
 pub fn Instant.beats(self, speed: Speed, fps: Size, rounding: Round) -> Size {
   // These are the usual cases, and save a division.
   if @per_micro == fps { return @count * speed }

@@ -1,12 +1,13 @@
 // Makes up a handset, a governor and a scenario from a seed. The stores are so light that a few
 // seconds are enough to throttle the phone, and sometimes to shut it down.
 import random { Rng }
+import ./battery { WattHours }
 import ./body { Enclosure }
 import ./governor { Governor }
 import ./handset { Handset, Level, Link, Panel, Part, Store, Watts }
 import ./sensor { Sensor }
 import ./sharing { Sharing, Weights }
-import ./simulation { Run, Scenario, WattHours }
+import ./simulation { Run, Scenario }
 import ./wiring
 import ./workload { FrameWork, Megacycles, Phase }
 import ./zone { Pi, Ramp, Trip, Zone }

@@ -1,25 +1,21 @@
 // Runs one governor through one scenario, a step of heat at a time.
 import json { Json }
+import ./battery { Battery, WattHours }
 import ./body { Body, Enclosure }
 import ./demand { Demand }
 import ./frames { Busy, Frame, Renderer, Tally }
 import ./governor { Decision, Governor, Observation, Regulator, keeps_allowance }
 import ./handset { Celsius, Handset, Part, Role }
-import ./heat { step_ms, steps_per_second }
 import ./instant { Instant }
 import ./sensor { Probe }
 import ./swings { Swings }
+import ./units { Speed, step_micros, step_ms, steps_per_second, ticks_per_frame }
 import ./wiring
-import ./work { Speed, micros_per_second }
 import ./workload { Phase, Playback }
 
-const step_micros = step_ms * 1000
-const ticks_per_frame = micros_per_second  // A tick is 1/fps µs, so a step is whole ticks too.
-const charge_per_milliwatt_hour = 3600 * micros_per_second  // Charge is counted in mW times µs.
 const least_swing_milliwatts = 500.0
 const least_ripple_c = 0.1
 
-pub type WattHours = Decimal(3) where 0 <= it <= 1000
 pub type Phases = List<Phase> where it.size > 0, "needs at least one phase"
 
 pub data Scenario {
@@ -91,7 +87,7 @@ pub fn run(handset: Handset, governor: Governor, scenario: Scenario, enclosure: 
     is_listed(handset.computing, computing) and is_listed(handset.graphics, graphics)
   }
 
-  claim before work.spend(_, speed, _) { is_listed(handset.charging, speed) }
+  claim before Battery.charge(_, speed, _) { is_listed(handset.charging, speed) }
 
   // In no step do the parts' levels add up to more than the cap, unless all are at their lowest.
   claim before Body.step(_, levels, _) {
@@ -117,14 +113,13 @@ pub fn run(handset: Handset, governor: Governor, scenario: Scenario, enclosure: 
     seconds.push(phone.play_second(arrivals, is_last: playback.is_over()))
   }
 
-  charged = scenario.charge_watt_hours.units * charge_per_milliwatt_hour - phone.battery_room
   outcome = Outcome {
     frames: phone.renderer.tally,
     peak_case_c: seconds.map(second => second.peak_case_c).max() else panic("a run has a second"),
     allowance_swings: phone.allowance_swings.count,
     case_ripple_c: phone.case_swings.deepest,
     has_shut_down: phone.decision is none,
-    charged_milliwatt_hours: charged / charge_per_milliwatt_hour,
+    charged_milliwatt_hours: phone.battery.charged_milliwatt_hours(),
   }
 
   Run { outcome, seconds, history: proof_only(phone.body.history()) }
@@ -141,7 +136,7 @@ type Phone {
   decision: Decision?,  // This is none once the phone has shut down.
   renderer: Renderer,
   demand: Demand,
-  battery_room: Size,
+  battery: Battery,
   peak_case_c: F64,  // so far in this second
   allowance_swings: Swings,
   case_swings: Swings,
@@ -204,12 +199,12 @@ fn Phone.new(
     handset,
     body: Body(handset, enclosure, scenario.air_c),
     regulator: Regulator(governor, handset),
-    period_steps: governor.period_ms / step_ms,
+    period_steps: governor.period_ms / units.step_ms,
     sensors,
     decision: Decision { milliwatts: 0, levels: [0, 0, 0] },  // The first step replaces this.
     renderer: Renderer(),
     demand: Demand(),
-    battery_room: scenario.charge_watt_hours.units * charge_per_milliwatt_hour,
+    battery: Battery(scenario.charge_watt_hours),
     peak_case_c: scenario.air_c,
     allowance_swings: Swings(least_swing_milliwatts),
     case_swings: Swings(least_ripple_c),
@@ -218,7 +213,7 @@ fn Phone.new(
 
 fn Phone.play_second(edit self, arrivals: [Frame], is_last: Bool) -> Second {
   proved require workload.is_one_second(arrivals) and @ticks_done == 0
-  claim @ticks_done == 0 and @steps_since(old self) == steps_per_second
+  claim @ticks_done == 0 and @steps_since(old self) == units.steps_per_second
   claim @renderer.offered == old @renderer.offered + arrivals.size
   claim if is_last { @renderer.has_counted_all() }
 
@@ -262,8 +257,8 @@ fn Phone.play_second(edit self, arrivals: [Frame], is_last: Bool) -> Second {
     case_c: @body.case_celsius(),
     peak_case_c: @peak_case_c,
     hottest_c: @body.hottest_celsius(),
-    allowance_watts: sums.allowance_watts / F64(steps_per_second),
-    heat_watts: sums.heat_watts / F64(steps_per_second),
+    allowance_watts: sums.allowance_watts / F64(units.steps_per_second),
+    heat_watts: sums.heat_watts / F64(units.steps_per_second),
     speeds: @decision.map(decision => Role.all.map(role => decision.speed(@handset, role))),
     frames: @renderer.tally.since(counted_before),
   }
@@ -273,7 +268,7 @@ fn Phone.play_second(edit self, arrivals: [Frame], is_last: Bool) -> Second {
 proof fn frames_fill_a_second(fps: Int, steps: Int, ticks: Int) {
   require 0 <= ticks < step_micros * fps
   require steps * step_micros * fps + ticks == fps * ticks_per_frame
-  claim steps == steps_per_second and ticks == 0
+  claim steps == units.steps_per_second and ticks == 0
 }
 
 // Frames arrive between the steps' boundaries, so this may stop partway through a step.
@@ -310,7 +305,7 @@ fn Phone.start_step(edit self) {
   seen = Observation {
     readings: @sensors.map(sensor => sensor.probe.reading()),
     need: @demand.heaviest(),
-    wants_charge: @battery_room > 0,
+    wants_charge: @battery.has_room(),
   }
 
   @decision = @regulator.decide(@handset, seen)
@@ -340,7 +335,7 @@ fn Phone.finish_step(edit self) {
       and keeps_allowance(old @handset, levels, decision.milliwatts)
   }
 
-  claim before work.spend(_, speed, _) {
+  claim before Battery.charge(_, speed, _) {
     old @decision is some(decision)
       and speed == (old @handset).charging.levels[decision.levels[2]].speed
   }
@@ -352,7 +347,7 @@ fn Phone.finish_step(edit self) {
   @steps_done += 1
   @ticks_done = 0
   if @decision is some(decision) {
-    charging = work.spend(edit @battery_room, decision.speed(@handset, :charging), step_micros)
+    charging = @battery.charge(decision.speed(@handset, :charging), step_micros)
     busy = replace(edit @busy, Busy {})
     shares = [
       share_of_step(busy.computing),
