@@ -1,7 +1,7 @@
 // The phone that most tests use, and its variants. Each variant says just how it differs.
 import ./governor { Governor }
 import ./handset { Handset, Level, Watts }
-import ./simulation { Phases, Scenario }
+import ./scenario { Phases, Scenario }
 import ./study { Study }
 import ./workload { FrameRate, FrameWork, Megacycles, Phase, Seconds }
 import ./zone { Pi }

@@ -3,9 +3,9 @@
 // playback of frames, the order of sharing and the count of swings, which have their own tests.
 import ./frames { Frame, Tally }
 import ./handset { Level, Role, Watts }
+import ./results { Second }
 import ./setups { Setup, Wiring }
 import ./sharing { Bid }
-import ./simulation { Second }
 import ./swings { Swings }
 import ./workload { Playback }
 import ./zone { Zone }

@@ -1,7 +1,8 @@
 // Tests `compare` in chosen scenarios, on made-up phones.
 import ./body { Enclosure }
+import ./scenario { Scenario }
 import ./setups { Setup }
-import ./simulation { Scenario }
+import ./simulation
 import ./study { Study }
 
 const names: List<Text> = ["c", "a", "b"]

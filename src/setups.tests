@@ -5,9 +5,11 @@ import ./battery { WattHours }
 import ./body { Enclosure }
 import ./governor { Governor }
 import ./handset { Handset, Level, Link, Panel, Part, Store, Watts }
+import ./results { Run }
+import ./scenario { Scenario }
 import ./sensor { Sensor }
 import ./sharing { Sharing, Weights }
-import ./simulation { Run, Scenario }
+import ./simulation
 import ./wiring
 import ./workload { FrameWork, Megacycles, Phase }
 import ./zone { Pi, Ramp, Trip, Zone }

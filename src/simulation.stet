@@ -1,58 +1,21 @@
 // Runs one governor through one scenario, a step of heat at a time.
-import json { Json }
-import ./battery { Battery, WattHours }
+import ./battery { Battery }
 import ./body { Body, Enclosure }
 import ./demand { Demand }
 import ./frames { Busy, Frame, Renderer, Tally }
 import ./governor { Decision, Governor, Observation, Regulator, keeps_allowance }
-import ./handset { Celsius, Handset, Part, Role }
+import ./handset { Handset, Part, Role }
 import ./instant { Instant }
+import ./results { Outcome, Run, Second }
+import ./scenario { Scenario }
 import ./sensor { Probe }
 import ./swings { Swings }
 import ./units { Speed, step_micros, step_ms, steps_per_second, ticks_per_frame }
 import ./wiring
-import ./workload { Phase, Playback }
+import ./workload { Playback }
 
 const least_swing_milliwatts = 500.0
 const least_ripple_c = 0.1
-
-pub type Phases = List<Phase> where it.size > 0, "needs at least one phase"
-
-pub data Scenario {
-  air_c: Celsius,
-  phases: Phases,
-  charge_watt_hours: WattHours = 0,  // The phone charges until the battery has taken this much.
-  seed: u64 = 1,
-}
-
-pub Scenario is Json
-
-// Watts are averages over the second. Speeds, and temperatures but the peak, are those at its end.
-pub data Second {
-  case_c: F64,
-  peak_case_c: F64,
-  hottest_c: F64,
-  allowance_watts: F64,
-  heat_watts: F64,
-  speeds: List<Speed>?,  // This is none once the phone has shut down.
-  frames: Tally,
-}
-
-pub data Outcome {
-  frames: Tally,
-  peak_case_c: F64,
-  allowance_swings: Size,
-  case_ripple_c: F64,  // This is the depth of the deepest dip in the case temperature.
-  has_shut_down: Bool,
-  charged_milliwatt_hours: Int,
-}
-
-pub data Run {
-  outcome: Outcome,
-  seconds: List<Second>,
-  // Every store's temperature at the start, and after each step. Only proofs have this.
-  history: ProofOnly<List<List<F64>>> = proof_only([]),
-}
 
 spec fn is_listed(part: Part, speed: Speed) -> Bool {
   any level in part.levels { level.speed == speed }

@@ -1,8 +1,10 @@
+import ./battery { WattHours }
 import ./fixtures { steady_phase, tiny_handset }
-import ./handset { Level, Store, float_watts }
+import ./handset { Celsius, Level, Store, float_watts }
+import ./scenario { Phases }
 import ./sensor { Sensor }
 import ./setups { Setup }
-import ./workload { FrameRate, FrameWork, Megacycles, Percent }
+import ./workload { FrameRate, FrameWork, Megacycles, Percent, Phase }
 import ./zone { Law, Pi, Ramp, Trip }
 
 // Ten frames a second. At their top levels, computing is busy half the time and graphics a quarter.

@@ -2,7 +2,7 @@
 import json { Json }
 import ./governor { Governor }
 import ./handset { Handset }
-import ./simulation { Scenario }
+import ./scenario { Scenario }
 import ./usage { BadOption }
 import ./wiring { Slip }
 

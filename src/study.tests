@@ -1,6 +1,7 @@
 import tasks
 import ./fixtures { base_json, edited, tiny_handset, tiny_study }
 import ./setups { Setup }
+import ./simulation
 
 // The base study is given a lone store, "spare", for an extra link to run to, and a governor with
 // no fields, "hot". Then the text `sound` in it is changed to `unsound`.

@@ -2,7 +2,7 @@
 import printf
 import unicode
 import ./handset { Celsius }
-import ./simulation { Run, Second }
+import ./results { Run, Second }
 
 const max_columns = 60
 const smooth_percent = 99  // A full bar needs this share of its frames on time.

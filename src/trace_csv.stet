@@ -1,5 +1,5 @@
 // Writes a run as CSV, with a row for each second.
-import ./simulation { Run }
+import ./results { Run }
 
 const header = "second,case_c,hottest_c,allowance_watts,heat_watts,"
   + "computing_mhz,graphics_mhz,charging_mw,on_time,late,dropped\n"

@@ -1,6 +1,6 @@
 // Results that are made up by hand, for tests of what judges or draws them.
 import ./frames { Tally }
-import ./simulation { Outcome }
+import ./results { Outcome }
 import ./verdict { Entry, Trial }
 
 // A run of "game" in the cover, with no oscillation. `charged` is in mWh.

@@ -4,7 +4,8 @@ import ./frames { Tally }
 import ./governor { Governor }
 import ./handset { Celsius }
 import ./ranking { Score }
-import ./simulation { Outcome }
+import ./results { Outcome }
+import ./simulation
 import ./study { Study }
 import ./wiring
 

@@ -3,7 +3,7 @@ import server/scenarios { CommandResult, run_command }
 import /src/fixtures { base_study, leaky_study, steady_phase }
 import /src/governor { Governor }
 import /src/main { refusal, with_study }
-import /src/simulation { Scenario }
+import /src/scenario { Scenario }
 import /src/study { Study }
 import /src/workload { Phase }
 

@@ -5,8 +5,8 @@ import /src/fixtures {
 }
 import /src/governor { Governor }
 import /src/main { trace_of, with_study }
+import /src/scenario { Phases }
 import /src/sensor { Sensor }
-import /src/simulation { Phases }
 import /src/study
 import /src/workload { Phase }
 import /src/zone { Ramp }
