@@ -54,6 +54,11 @@ pub spec fn can_stay_on(handset: Handset, temperatures: [F64]) -> Bool {
   }
 }
 
+// No step so far has made the phone too hot. The start doesn't count.
+pub spec fn stays_on(handset: Handset, history: [List<F64>]) -> Bool {
+  every step in 1..history.size { can_stay_on(handset, history[step]) }
+}
+
 pub fn Body.new(handset: Handset, enclosure: Enclosure, air_celsius: Celsius) -> Body {
   claim identical(result.handset, handset) and result.history().size == 1
 

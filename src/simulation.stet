@@ -1,28 +1,18 @@
-// Runs one governor through one scenario, a step of heat at a time.
+// Runs one governor through one scenario, a second at a time, and says what holds of every run.
 import ./battery { Battery }
 import ./body { Body, Enclosure }
-import ./demand { Demand }
-import ./frames { Busy, Frame, Renderer, Tally }
-import ./governor { Decision, Governor, Observation, Regulator, keeps_allowance }
-import ./handset { Handset, Part, Role }
-import ./instant { Instant }
-import ./results { Outcome, Run, Second }
+import ./frames { Renderer }
+import ./governor { Governor, keeps_allowance }
+import ./handset { Handset, Part }
+import ./phone { Phone }
+import ./results { Run, Second }
 import ./scenario { Scenario }
-import ./sensor { Probe }
-import ./swings { Swings }
-import ./units { Speed, step_micros, step_ms, steps_per_second, ticks_per_frame }
+import ./units { Speed }
 import ./wiring
 import ./workload { Playback }
 
-const least_swing_milliwatts = 500.0
-const least_ripple_c = 0.1
-
 spec fn is_listed(part: Part, speed: Speed) -> Bool {
   any level in part.levels { level.speed == speed }
-}
-
-spec fn stays_on(handset: Handset, history: [List<F64>]) -> Bool {
-  every step in 1..history.size { body.can_stay_on(handset, history[step]) }
 }
 
 pub fn run(handset: Handset, governor: Governor, scenario: Scenario, enclosure: Enclosure) -> Run {
@@ -43,7 +33,7 @@ pub fn run(handset: Handset, governor: Governor, scenario: Scenario, enclosure: 
   }
 
   // The phone shuts down exactly when some step leaves any of its stores at `shutdown_c` or above.
-  claim result.outcome.has_shut_down == not stays_on(handset, result.history)
+  claim result.outcome.has_shut_down == not body.stays_on(handset, result.history)
 
   // Frames are drawn, and the battery is charged, only at listed speeds.
   claim before Renderer.draw(_, _, _, computing, graphics) {
@@ -76,260 +66,6 @@ pub fn run(handset: Handset, governor: Governor, scenario: Scenario, enclosure: 
     seconds.push(phone.play_second(arrivals, is_last: playback.is_over()))
   }
 
-  outcome = Outcome {
-    frames: phone.renderer.tally,
-    peak_case_c: seconds.map(second => second.peak_case_c).max() else panic("a run has a second"),
-    allowance_swings: phone.allowance_swings.count,
-    case_ripple_c: phone.case_swings.deepest,
-    has_shut_down: phone.decision is none,
-    charged_milliwatt_hours: phone.battery.charged_milliwatt_hours(),
-  }
-
-  Run { outcome, seconds, history: proof_only(phone.body.history()) }
+  peak_case_c = seconds.map(second => second.peak_case_c).max() else panic("a run has a second")
+  Run { outcome: phone.outcome(peak_case_c), seconds, history: proof_only(phone.body.history()) }
 }
-
-data ZoneSensor { store: Size, probe: Probe }
-
-type Phone {
-  handset: read Handset,
-  body: Body,
-  regulator: Regulator,
-  period_steps: Size,
-  sensors: List<ZoneSensor>,
-  decision: Decision?,  // This is none once the phone has shut down.
-  renderer: Renderer,
-  demand: Demand,
-  battery: Battery,
-  peak_case_c: F64,  // so far in this second
-  allowance_swings: Swings,
-  case_swings: Swings,
-  steps_done: Size = 0,
-  ticks_done: Size = 0,  // so far in this step
-  busy: Busy = Busy {},  // so far in this step
-  sums: Sums = Sums {},  // so far in this second
-}
-  // The decision that's in force keeps its allowance, and that keeps the governor's cap.
-  claim if @decision is some(decision) {
-    keeps_allowance(@handset, decision.levels, decision.milliwatts)
-      and if @regulator.governor.max_watts is some(cap) { decision.milliwatts <= cap.units }
-  }
-
-data Sums { allowance_watts: F64 = 0.0, heat_watts: F64 = 0.0 }
-
-// `self` has all of the steps that `earlier` had, and perhaps more.
-spec fn Phone.follows(self, earlier: Phone) -> Bool {
-  done = earlier.body.history()
-  identical(@body.handset, earlier.body.handset)
-    and done.size <= @body.history().size
-    and identical(@body.history()[..done.size], done)
-}
-
-// The phone is on exactly if no step so far has made it too hot.
-spec fn Phone.has_tracked_shutdown(self) -> Bool {
-  identical(@handset, @body.handset)
-    and (@decision is not none) == stays_on(@handset, @body.history())
-}
-
-spec fn Phone.steps_since(self, earlier: Phone) -> Int {
-  @body.history().size - earlier.body.history().size
-}
-
-spec fn Phone.ticks_since(self, earlier: Phone, fps: Int) -> Int {
-  @steps_since(earlier) * step_micros * fps + @ticks_done - earlier.ticks_done
-}
-
-// The peak has taken in each step since `earlier`, and nothing else.
-spec fn Phone.has_tracked_peak(self, earlier: Phone) -> Bool {
-  @follows(earlier) and every limit: F64 {
-    (@peak_case_c <= limit)
-      == (earlier.peak_case_c <= limit
-        and body.stays_within(@body.handset, @body.history()[earlier.body.history().size..], limit))
-  }
-}
-
-fn Phone.new(
-  handset: Handset,
-  governor: Governor,
-  scenario: Scenario,
-  enclosure: Enclosure,
-) -> Phone {
-  sensors = governor.zones.map(zone => {
-    listed = handset.sensors.get(zone.sensor()) else panic("a study's sensor names are checked")
-    ZoneSensor { store: handset.store_index(listed.store), probe: Probe(listed, scenario.air_c) }
-  })
-
-  Phone {
-    handset,
-    body: Body(handset, enclosure, scenario.air_c),
-    regulator: Regulator(governor, handset),
-    period_steps: governor.period_ms / units.step_ms,
-    sensors,
-    decision: Decision { milliwatts: 0, levels: [0, 0, 0] },  // The first step replaces this.
-    renderer: Renderer(),
-    demand: Demand(),
-    battery: Battery(scenario.charge_watt_hours),
-    peak_case_c: scenario.air_c,
-    allowance_swings: Swings(least_swing_milliwatts),
-    case_swings: Swings(least_ripple_c),
-  }
-}
-
-fn Phone.play_second(edit self, arrivals: [Frame], is_last: Bool) -> Second {
-  proved require workload.is_one_second(arrivals) and @ticks_done == 0
-  claim @ticks_done == 0 and @steps_since(old self) == units.steps_per_second
-  claim @renderer.offered == old @renderer.offered + arrivals.size
-  claim if is_last { @renderer.has_counted_all() }
-
-  claim if (old self).has_tracked_shutdown() { @has_tracked_shutdown() }
-
-  // A second's peak covers its start and each of its steps.
-  claim @follows(old self)
-  claim every limit: F64 {
-    (result.peak_case_c <= limit) == body.stays_within(
-      @body.handset,
-      @body.history()[(old self).body.history().size - 1..],
-      limit,
-    )
-  }
-
-  counted_before = @renderer.tally
-  @peak_case_c = @body.case_celsius()
-  spec start = self
-  if arrivals.is_empty() { @advance_one_frame(fps: 1) }
-  for i, frame in arrivals {
-    invariant if not arrivals.is_empty() {
-      @ticks_done < step_micros * arrivals.size
-        and @ticks_since(start, arrivals.size) == i * ticks_per_frame
-    }
-
-    // The peak began again at `start`, and has followed the steps since.
-    invariant @has_tracked_peak(start)
-    invariant if (old self).has_tracked_shutdown() { @has_tracked_shutdown() }
-
-    @demand.observe(frame)
-    @renderer.offer(frame)
-    @advance_one_frame(frame.fps)
-  }
-
-  proof frames_fill_a_second(max(arrivals.size, 1), @steps_since(start), @ticks_done)
-  @demand.end_second()
-  if is_last or @decision is none { @renderer.abandon() }
-
-  sums = replace(edit @sums, Sums {})
-  Second {
-    case_c: @body.case_celsius(),
-    peak_case_c: @peak_case_c,
-    hottest_c: @body.hottest_celsius(),
-    allowance_watts: sums.allowance_watts / F64(units.steps_per_second),
-    heat_watts: sums.heat_watts / F64(units.steps_per_second),
-    speeds: @decision.map(decision => Role.all.map(role => decision.speed(@handset, role))),
-    frames: @renderer.tally.since(counted_before),
-  }
-}
-
-// A second of frames ends just as a step does, though the frames within it may not.
-proof fn frames_fill_a_second(fps: Int, steps: Int, ticks: Int) {
-  require 0 <= ticks < step_micros * fps
-  require steps * step_micros * fps + ticks == fps * ticks_per_frame
-  claim steps == units.steps_per_second and ticks == 0
-}
-
-// Frames arrive between the steps' boundaries, so this may stop partway through a step.
-fn Phone.advance_one_frame(edit self, fps: Size) {
-  proved require @ticks_done < step_micros * fps
-  claim @ticks_done < step_micros * fps and @ticks_since(old self, fps) == ticks_per_frame
-  claim @renderer.offered == old @renderer.offered
-  claim @has_tracked_peak(old self)
-  claim if (old self).has_tracked_shutdown() { @has_tracked_shutdown() }
-
-  step_ticks = step_micros * fps
-  var until_due = ticks_per_frame
-  while until_due > 0 {
-    invariant @ticks_done < step_ticks and until_due >= 0
-    invariant @ticks_since(old self, fps) + until_due == ticks_per_frame
-    invariant @has_tracked_peak(old self)
-    invariant if (old self).has_tracked_shutdown() { @has_tracked_shutdown() }
-
-    if @ticks_done == 0 { @start_step() }
-    ticks = min(until_due, step_ticks - @ticks_done)
-    @draw(Instant(@ticks_done, fps), Instant(@ticks_done + ticks, fps))
-    until_due -= ticks
-    @ticks_done += ticks
-    if @ticks_done == step_ticks { @finish_step() }
-  }
-
-  @renderer.pass_deadline()
-}
-
-fn Phone.start_step(edit self) {
-  for edit sensor in @sensors { sensor.probe.record(@body.celsius(sensor.store)) }
-  if @decision is none or @steps_done % @period_steps != 0 { return }
-
-  seen = Observation {
-    readings: @sensors.map(sensor => sensor.probe.reading()),
-    need: @demand.heaviest(),
-    wants_charge: @battery.has_room(),
-  }
-
-  @decision = @regulator.decide(@handset, seen)
-}
-
-fn Phone.draw(edit self, start: Instant, end: Instant) {
-  // The processors run at the very levels that were fitted to the allowance.
-  claim before Renderer.draw(_, _, _, computing, graphics) {
-    old @decision is some(decision)
-      and computing == (old @handset).computing.levels[decision.levels[0]].speed
-      and graphics == (old @handset).graphics.levels[decision.levels[1]].speed
-  }
-
-  if @decision is some(decision) {
-    computing = decision.speed(@handset, :computing)
-    busy = @renderer.draw(start, end, computing, decision.speed(@handset, :graphics))
-    @busy.computing += busy.computing
-    @busy.graphics += busy.graphics
-  }
-}
-
-fn Phone.finish_step(edit self) {
-  // The levels that give off heat, and the charger's speed, are those that fit the allowance.
-  claim before Body.step(_, levels, _) {
-    old @decision is some(decision)
-      and levels == decision.levels
-      and keeps_allowance(old @handset, levels, decision.milliwatts)
-  }
-
-  claim before Battery.charge(_, speed, _) {
-    old @decision is some(decision)
-      and speed == (old @handset).charging.levels[decision.levels[2]].speed
-  }
-
-  claim @ticks_done == 0 and @steps_since(old self) == 1
-  claim @has_tracked_peak(old self)
-  claim if (old self).has_tracked_shutdown() { @has_tracked_shutdown() }
-
-  @steps_done += 1
-  @ticks_done = 0
-  if @decision is some(decision) {
-    charging = @battery.charge(decision.speed(@handset, :charging), step_micros)
-    busy = replace(edit @busy, Busy {})
-    shares = [
-      share_of_step(busy.computing),
-      share_of_step(busy.graphics),
-      share_of_step(F64(charging)),
-    ]
-    @sums.heat_watts += @body.step(decision.levels, shares)
-    @sums.allowance_watts += F64(decision.milliwatts) / 1000.0
-    @allowance_swings.add(F64(decision.milliwatts))
-  } else {
-    @body.step_unpowered()
-  }
-
-  case_c = @body.case_celsius()
-  @peak_case_c = max(@peak_case_c, case_c)
-  @case_swings.add(case_c)
-
-  // This also ends a runaway of heat and leakage long before the numbers could overflow.
-  if not (@body.hottest_celsius() < @handset.shutdown_c) { @decision = none }
-}
-
-fn share_of_step(micros: F64) -> F64 { micros / F64(step_micros) }
