@@ -11,7 +11,7 @@ import ./results { Outcome, Second }
 import ./scenario { Scenario }
 import ./sensor { Probe }
 import ./swings { Swings }
-import ./units { step_micros, step_ms, steps_per_second, ticks_per_frame }
+import ./units { Speed, step_micros, step_ms, steps_per_second, ticks_per_frame }
 import ./workload
 
 const least_swing_milliwatts = 500.0
@@ -19,13 +19,18 @@ const least_ripple_c = 0.1
 
 data ZoneSensor { store: Size, probe: Probe }
 
+type State =
+  | starting           // The governor first decides as the first step begins.
+  | running(Decision)  // This is the decision that's in force.
+  | shut_down
+
 pub type Phone {
   handset: read Handset,
   pub readonly body: Body,
   regulator: Regulator,
   period_steps: Size,
   sensors: List<ZoneSensor>,
-  decision: Decision?,  // This is none once the phone has shut down.
+  state: State = :starting,
   pub readonly renderer: Renderer,
   demand: Demand,
   battery: Battery,
@@ -38,7 +43,7 @@ pub type Phone {
   sums: Sums = Sums {},               // so far in this second
 }
   // The decision that's in force keeps its allowance, and that keeps the governor's cap.
-  claim if @decision is some(decision) {
+  claim if @state is :running(decision) {
     keeps_allowance(@handset, decision.levels, decision.milliwatts)
       and if @regulator.governor.max_watts is some(cap) { decision.milliwatts <= cap.units }
   }
@@ -56,7 +61,7 @@ spec fn Phone.follows(self, earlier: Phone) -> Bool {
 // The phone is on exactly if no step so far has made it too hot.
 pub spec fn Phone.has_tracked_shutdown(self) -> Bool {
   identical(@handset, @body.handset)
-    and (@decision is not none) == body.stays_on(@handset, @body.history())
+    and (@state is not :shut_down) == body.stays_on(@handset, @body.history())
 }
 
 spec fn Phone.steps_since(self, earlier: Phone) -> Int {
@@ -93,7 +98,6 @@ pub fn Phone.new(
     regulator: Regulator(governor, handset),
     period_steps: governor.period_ms / units.step_ms,
     sensors,
-    decision: Decision { milliwatts: 0, levels: [0, 0, 0] },  // The first step replaces this.
     renderer: Renderer(),
     demand: Demand(),
     battery: Battery(scenario.charge_watt_hours),
@@ -110,7 +114,7 @@ pub fn Phone.outcome(self, peak_case_c: F64) -> Outcome {
     peak_case_c,
     allowance_swings: @allowance_swings.count,
     case_ripple_c: @case_swings.deepest,
-    has_shut_down: @decision is none,
+    has_shut_down: @state is :shut_down,
     charged_milliwatt_hours: @battery.charged_milliwatt_hours(),
   }
 }
@@ -136,7 +140,10 @@ pub fn Phone.play_second(edit self, arrivals: [Frame], is_last: Bool) -> Second 
   counted_before = @renderer.tally
   @peak_case_c = @body.case_celsius()
   spec start = self
-  if arrivals.is_empty() { @advance_one_frame(fps: 1) }
+
+  // Time only moves by a frame's interval, so a second of rest is one interval in which no frame
+  // comes. The processors still work on any that are left over, and the phone charges and cools.
+  if arrivals.is_empty() { @play_interval(fps: 1) }
   for i, frame in arrivals {
     invariant if not arrivals.is_empty() {
       @ticks_done < step_micros * arrivals.size
@@ -149,12 +156,12 @@ pub fn Phone.play_second(edit self, arrivals: [Frame], is_last: Bool) -> Second 
 
     @demand.observe(frame)
     @renderer.offer(frame)
-    @advance_one_frame(frame.fps)
+    @play_interval(frame.fps)
   }
 
   proof frames_fill_a_second(max(arrivals.size, 1), @steps_since(start), @ticks_done)
   @demand.end_second()
-  if is_last or @decision is none { @renderer.abandon() }
+  if is_last or @state is :shut_down { @renderer.abandon() }
 
   sums = replace(edit @sums, Sums {})
   Second {
@@ -163,9 +170,14 @@ pub fn Phone.play_second(edit self, arrivals: [Frame], is_last: Bool) -> Second 
     hottest_c: @body.hottest_celsius(),
     allowance_watts: sums.allowance_watts / F64(units.steps_per_second),
     heat_watts: sums.heat_watts / F64(units.steps_per_second),
-    speeds: @decision.map(decision => Role.all.map(role => decision.speed(@handset, role))),
+    speeds: @speeds(),
     frames: @renderer.tally.since(counted_before),
   }
+}
+
+fn Phone.speeds(self) -> List<Speed>? {
+  :running(decision) = @state else return none
+  Role.all.map(role => decision.speed(@handset, role))
 }
 
 // A second of frames ends just as a step does, though the frames within it may not.
@@ -175,8 +187,8 @@ proof fn frames_fill_a_second(fps: Int, steps: Int, ticks: Int) {
   claim steps == units.steps_per_second and ticks == 0
 }
 
-// Frames arrive between the steps' boundaries, so this may stop partway through a step.
-fn Phone.advance_one_frame(edit self, fps: Size) {
+// Moves on by 1/fps seconds, to when the next frame is due. That may be partway through a step.
+fn Phone.play_interval(edit self, fps: Size) {
   proved require @ticks_done < step_micros * fps
   claim @ticks_done < step_micros * fps and @ticks_since(old self, fps) == ticks_per_frame
   claim @renderer.offered == old @renderer.offered
@@ -204,7 +216,7 @@ fn Phone.advance_one_frame(edit self, fps: Size) {
 
 fn Phone.start_step(edit self) {
   for edit sensor in @sensors { sensor.probe.record(@body.celsius(sensor.store)) }
-  if @decision is none or @steps_done % @period_steps != 0 { return }
+  if @state is :shut_down or @steps_done % @period_steps != 0 { return }
 
   seen = Observation {
     readings: @sensors.map(sensor => sensor.probe.reading()),
@@ -212,18 +224,18 @@ fn Phone.start_step(edit self) {
     wants_charge: @battery.has_room(),
   }
 
-  @decision = @regulator.decide(@handset, seen)
+  @state = :running(@regulator.decide(@handset, seen))
 }
 
 fn Phone.draw(edit self, start: Instant, end: Instant) {
   // The processors run at the very levels that were fitted to the allowance.
   claim before Renderer.draw(_, _, _, computing, graphics) {
-    old @decision is some(decision)
+    old @state is :running(decision)
       and computing == (old @handset).computing.levels[decision.levels[0]].speed
       and graphics == (old @handset).graphics.levels[decision.levels[1]].speed
   }
 
-  if @decision is some(decision) {
+  if @state is :running(decision) {
     computing = decision.speed(@handset, :computing)
     busy = @renderer.draw(start, end, computing, decision.speed(@handset, :graphics))
     @busy.computing += busy.computing
@@ -234,13 +246,13 @@ fn Phone.draw(edit self, start: Instant, end: Instant) {
 fn Phone.finish_step(edit self) {
   // The levels that give off heat, and the charger's speed, are those that fit the allowance.
   claim before Body.step(_, levels, _) {
-    old @decision is some(decision)
+    old @state is :running(decision)
       and levels == decision.levels
       and keeps_allowance(old @handset, levels, decision.milliwatts)
   }
 
   claim before Battery.charge(_, speed, _) {
-    old @decision is some(decision)
+    old @state is :running(decision)
       and speed == (old @handset).charging.levels[decision.levels[2]].speed
   }
 
@@ -250,19 +262,21 @@ fn Phone.finish_step(edit self) {
 
   @steps_done += 1
   @ticks_done = 0
-  if @decision is some(decision) {
-    charging = @battery.charge(decision.speed(@handset, :charging), step_micros)
-    busy = replace(edit @busy, Busy {})
-    shares = [
-      share_of_step(busy.computing),
-      share_of_step(busy.graphics),
-      share_of_step(F64(charging)),
-    ]
-    @sums.heat_watts += @body.step(decision.levels, shares)
-    @sums.allowance_watts += F64(decision.milliwatts) / 1000.0
-    @allowance_swings.add(F64(decision.milliwatts))
-  } else {
-    @body.step_unpowered()
+  match @state {
+    :starting => panic("the first step began with a decision")
+    :shut_down => @body.step_unpowered()
+    :running(decision) => {
+      charging = @battery.charge(decision.speed(@handset, :charging), step_micros)
+      busy = replace(edit @busy, Busy {})
+      shares = [
+        share_of_step(busy.computing),
+        share_of_step(busy.graphics),
+        share_of_step(F64(charging)),
+      ]
+      @sums.heat_watts += @body.step(decision.levels, shares)
+      @sums.allowance_watts += F64(decision.milliwatts) / 1000.0
+      @allowance_swings.add(F64(decision.milliwatts))
+    }
   }
 
   case_c = @body.case_celsius()
@@ -270,7 +284,7 @@ fn Phone.finish_step(edit self) {
   @case_swings.add(case_c)
 
   // This also ends a runaway of heat and leakage long before the numbers could overflow.
-  if not (@body.hottest_celsius() < @handset.shutdown_c) { @decision = none }
+  if not (@body.hottest_celsius() < @handset.shutdown_c) { @state = :shut_down }
 }
 
 fn share_of_step(micros: F64) -> F64 { micros / F64(step_micros) }

@@ -43,7 +43,7 @@ test "in every second of a run, the heat that's reported is in the stores or wen
         twin.renderer.offer(frame)
       }
 
-      twin.advance_one_frame(units.steps_per_second)
+      twin.play_interval(units.steps_per_second)
       lost += twin.weigh_rises(ledger.air_watts_per_c, scenario.air_c) * 0.01
     }
 
