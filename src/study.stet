@@ -44,11 +44,11 @@ pub fn parse(text: Str) -> Study {
 fn describe(slip: Slip) -> Text {
   match slip {
     :self_link(i) => "handset.links[{i}]: runs from a store to itself"
-    :second_link(i) => "handset.links[{i}]: an earlier link runs between the same two stores"
     :cut_off_part(role) => "handset.{role.name}: no links above 0 W/°C join its store to the case"
     :cut_off_case(name) => "handset.stores.{name}: no links above 0 W/°C join it to a part's store"
     :cut_off_heat(name) =>
       "handset.stores.{name}: no links above 0 W/°C join its background heat to the case"
+    :second_link(i) => "handset.links[{i}]: an earlier link runs between the same two stores"
     :inner_panel(name) => "handset.cover.{name}: lies on a store whose air_watts_per_c is 0"
   }
 }

@@ -4,12 +4,13 @@ part proofs/wiring
 import graph
 import ./handset { Handset, Link, Role }
 
+// `is_sound` and `check` have the rules in this order too. Of several slips, the first is named.
 pub type Slip =
   | self_link(Size)
-  | second_link(Size)   // An earlier link runs between the same two stores.
   | cut_off_part(Role)  // Its store is joined to no store of the case.
   | cut_off_case(Text)  // This store is joined to no part's store.
   | cut_off_heat(Text)  // This store has background heat, and is joined to no store of the case.
+  | second_link(Size)   // An earlier link runs between the same two stores.
   | inner_panel(Text)   // This store has a panel, and no air to be shut off from.
 
 spec fn runs_between(link: Link, one: Str, other: Str) -> Bool {
@@ -44,16 +45,23 @@ spec fn part_stores(handset: Handset) -> [Text] {
   [handset.computing.store, handset.graphics.store, handset.charging.store]
 }
 
-// A phone has no other source of heat than its parts and its stores' background heat.
-spec fn does_all_heat_reach_case(handset: Handset) -> Bool {
-  (every store in part_stores(handset) { is_joined(handset.links, case_of(handset), store) })
-    and every name, store in handset.stores {
-      if store.background_watts > 0 { is_joined(handset.links, case_of(handset), name) }
-    }
+spec fn has_no_self_link(links: [Link]) -> Bool {
+  every link in links { link.from != link.to }
+}
+
+spec fn do_all_parts_reach_case(handset: Handset) -> Bool {
+  every store in part_stores(handset) { is_joined(handset.links, case_of(handset), store) }
 }
 
 spec fn do_parts_reach_all_of_case(handset: Handset) -> Bool {
   every store in case_of(handset) { is_joined(handset.links, part_stores(handset), store) }
+}
+
+// Besides its parts, a phone has no other source of heat than this.
+spec fn does_background_heat_reach_case(handset: Handset) -> Bool {
+  every name, store in handset.stores {
+    if store.background_watts > 0 { is_joined(handset.links, case_of(handset), name) }
+  }
 }
 
 // No two links run between the same two stores, whatever they conduct.
@@ -70,12 +78,11 @@ spec fn is_cover_outside(handset: Handset) -> Bool {
   }
 }
 
-// No link runs from a store to itself, all heat can reach the case, every store of the case is
-// joined to a part, no stores are linked twice, and the cover is on the outside.
 pub spec fn is_sound(handset: Handset) -> Bool {
-  (every link in handset.links { link.from != link.to })
-    and does_all_heat_reach_case(handset)
+  has_no_self_link(handset.links)
+    and do_all_parts_reach_case(handset)
     and do_parts_reach_all_of_case(handset)
+    and does_background_heat_reach_case(handset)
     and is_linked_once(handset.links)
     and is_cover_outside(handset)
 }
@@ -83,19 +90,26 @@ pub spec fn is_sound(handset: Handset) -> Bool {
 pub fn check(handset: Handset) {
   claim succeeds == is_sound(handset)
 
-  for i, link in handset.links {
-    if link.from == link.to { fail Slip.self_link(i) }
-  }
-
+  check_no_self_link(handset.links)
   check_joined(handset)
   check_linked_once(handset.links)
-  for name, _ in handset.cover {
-    if handset.stores[name].air_watts_per_c == 0.0 { fail Slip.inner_panel(name) }
+  check_cover_outside(handset)
+}
+
+fn check_no_self_link(links: [Link]) {
+  claim succeeds == has_no_self_link(links)
+
+  for i, link in links {
+    if link.from == link.to { fail Slip.self_link(i) }
   }
 }
 
+// These three rules are checked together, so that the links are followed from the case just once.
 fn check_joined(handset: Handset) {
-  claim succeeds == (does_all_heat_reach_case(handset) and do_parts_reach_all_of_case(handset))
+  claim succeeds
+    == (do_all_parts_reach_case(handset)
+      and do_parts_reach_all_of_case(handset)
+      and does_background_heat_reach_case(handset))
 
   case_stores = handset.stores.keys().filter(name => handset.stores[name].is_case)
   joined_to_case = joined_to(case_stores, handset.links)
@@ -126,6 +140,14 @@ fn check_linked_once(links: [Link]) {
     if linked.has((link.from, link.to)) { fail Slip.second_link(at) }
     linked.add((link.from, link.to))
     linked.add((link.to, link.from))
+  }
+}
+
+fn check_cover_outside(handset: Handset) {
+  claim succeeds == is_cover_outside(handset)
+
+  for name, _ in handset.cover {
+    if handset.stores[name].air_watts_per_c == 0.0 { fail Slip.inner_panel(name) }
   }
 }
 

@@ -77,6 +77,23 @@ test "a long chain joins in whatever order it's listed, and any gap in it is fou
   expect check(handset) fails :cut_off_part(:computing)
 }
 
+test "of several slips, the one that's named is the first in the order of Slip" {
+  // Each slip that's added comes before all of those that are there already.
+  var handset = tiny_handset()
+  handset.cover["chip"] = handset.cover["back"]
+  expect check(handset) fails :inner_panel("chip")
+  handset.links.push(link("back", "chip"))
+  expect check(handset) fails :second_link(1)
+  handset.stores["lamp"] = Store { joules_per_c: 1.0, background_watts: 1 }
+  expect check(handset) fails :cut_off_heat("lamp")
+  handset.stores["lid"] = Store { joules_per_c: 1.0, is_case: true }
+  expect check(handset) fails :cut_off_case("lid")
+  handset.charging.store = "lamp"
+  expect check(handset) fails :cut_off_part(:charging)
+  handset.links.push(link("lid", "lid"))
+  expect check(handset) fails :self_link(2)
+}
+
 // A made-up phone with four stores, and no link that's repeated or runs from a store to itself.
 // About a quarter of its links conduct nothing, and half of its stores have no background heat.
 fn made_up_handset(seed: u64) -> Handset {
