@@ -62,14 +62,7 @@ pub fn Regulator.new(take governor: Governor, handset: Handset) -> Regulator {
 
 // The strictest zone sets the allowance.
 pub fn Regulator.decide(edit self, handset: Handset, seen: Observation) -> Decision {
-  // Each part gets one of its own levels, and together they keep the allowance if they can.
-  claim result.levels.size == 3
-  claim every role: Role { result.levels[Int(role)] < handset.part(role).levels.size }
-  claim result.levels == [0, 0, 0]
-    or handset.computing.levels[result.levels[0]].watts.units
-        + handset.graphics.levels[result.levels[1]].watts.units
-        + handset.charging.levels[result.levels[2]].watts.units
-      <= result.milliwatts
+  claim keeps_allowance(handset, result.levels, result.milliwatts)
 
   // Whatever the zones ask for, the allowance is never more than the governor's cap.
   claim if @governor.max_watts is some(cap) { result.milliwatts <= cap.units }

@@ -5,7 +5,7 @@ import ./handset { Celsius }
 import ./results { Run, Second }
 
 const max_columns = 60
-const smooth_percent = 99  // A full bar needs this share of its frames on time.
+const full_bar_percent = 99  // A full bar needs this share of its frames on time.
 const bars: List<Text> = ["▁", "▂", "▃", "▄", "▅", "▆", "▇", "█"]
 
 pub data Lane { governor: Text, run: Run }
@@ -38,7 +38,7 @@ pub fn format(title: Str, lanes: [Lane], air_c: Celsius, limit_c: Celsius) -> Te
 
   """
     {printf.replace_control_chars(title)}: {duration} s, at {seconds_per_column} s a column
-    Bars show 0 to 100% on time (█ is {smooth_percent}% or more), 0 to {heat_scale.high.to_fixed(1)} W of heat, and a case at {case_scale.low} to {limit_c} °C (! is over).
+    Bars show 0 to 100% on time (█ is {full_bar_percent}% or more), 0 to {heat_scale.high.to_fixed(1)} W of heat, and a case at {case_scale.low} to {limit_c} °C (! is over).
     {unicode.format_table(rows, [])}
     """
 }
@@ -56,7 +56,7 @@ fn on_time_bar(column: [Second]) -> Str {
   total = column.sum(second => second.frames.total())
   if total == 0 { return "·" }
   on_time = column.sum(second => second.frames.on_time)
-  if on_time * 100 >= total * smooth_percent { return "█" }
+  if on_time * 100 >= total * full_bar_percent { return "█" }
   nearest = Scale { low: 0.0, high: F64(total) }.bar(F64(on_time))
   if nearest == "█" { "▇" } else { nearest }
 }
