@@ -11,7 +11,7 @@ import ./results { Outcome, Second }
 import ./scenario { Scenario }
 import ./sensor { Probe }
 import ./swings { Swings }
-import ./units { Speed, step_micros, step_ms, steps_per_second, ticks_per_frame }
+import ./units { step_micros, step_ms, steps_per_second, ticks_per_frame }
 import ./workload
 
 const least_swing_milliwatts = 500.0
@@ -19,31 +19,27 @@ const least_ripple_c = 0.1
 
 data ZoneSensor { store: Size, probe: Probe }
 
-type State =
-  | starting           // The governor first decides as the first step begins.
-  | running(Decision)  // This is the decision that's in force.
-  | shut_down
-
 pub type Phone {
   handset: read Handset,
   pub readonly body: Body,
   regulator: Regulator,
   period_steps: Size,
   sensors: List<ZoneSensor>,
-  state: State = :starting,
+  decision: Decision? = none,  // There's none before the first step, or once the phone is off.
+  has_shut_down: Bool = false,
   pub readonly renderer: Renderer,
   demand: Demand,
   battery: Battery,
   peak_case_c: F64,  // so far in this second
   allowance_swings: Swings,
   case_swings: Swings,
-  steps_done: Size = 0,
+  steps_until_decision: Size = 0,
   pub readonly ticks_done: Size = 0,  // so far in this step
   busy: Busy = Busy {},               // so far in this step
   sums: Sums = Sums {},               // so far in this second
 }
   // The decision that's in force keeps its allowance, and that keeps the governor's cap.
-  claim if @state is :running(decision) {
+  claim if @decision is some(decision) {
     keeps_allowance(@handset, decision.levels, decision.milliwatts)
       and if @regulator.governor.max_watts is some(cap) { decision.milliwatts <= cap.units }
   }
@@ -61,7 +57,7 @@ spec fn Phone.follows(self, earlier: Phone) -> Bool {
 // The phone is on exactly if no step so far has made it too hot.
 pub spec fn Phone.has_tracked_shutdown(self) -> Bool {
   identical(@handset, @body.handset)
-    and (@state is not :shut_down) == body.stays_on(@handset, @body.history())
+    and @has_shut_down == not body.stays_on(@handset, @body.history())
 }
 
 spec fn Phone.steps_since(self, earlier: Phone) -> Int {
@@ -114,7 +110,7 @@ pub fn Phone.outcome(self, peak_case_c: F64) -> Outcome {
     peak_case_c,
     allowance_swings: @allowance_swings.count,
     case_ripple_c: @case_swings.deepest,
-    has_shut_down: @state is :shut_down,
+    has_shut_down: @has_shut_down,
     charged_milliwatt_hours: @battery.charged_milliwatt_hours(),
   }
 }
@@ -161,7 +157,7 @@ pub fn Phone.play_second(edit self, arrivals: [Frame], is_last: Bool) -> Second 
 
   proof frames_fill_a_second(max(arrivals.size, 1), @steps_since(start), @ticks_done)
   @demand.end_second()
-  if is_last or @state is :shut_down { @renderer.abandon() }
+  if is_last or @has_shut_down { @renderer.abandon() }
 
   sums = replace(edit @sums, Sums {})
   Second {
@@ -170,14 +166,9 @@ pub fn Phone.play_second(edit self, arrivals: [Frame], is_last: Bool) -> Second 
     hottest_c: @body.hottest_celsius(),
     allowance_watts: sums.allowance_watts / F64(units.steps_per_second),
     heat_watts: sums.heat_watts / F64(units.steps_per_second),
-    speeds: @speeds(),
+    speeds: @decision.map(decision => Role.all.map(role => decision.speed(@handset, role))),
     frames: @renderer.tally.since(counted_before),
   }
-}
-
-fn Phone.speeds(self) -> List<Speed>? {
-  :running(decision) = @state else return none
-  Role.all.map(role => decision.speed(@handset, role))
 }
 
 // A second of frames ends just as a step does, though the frames within it may not.
@@ -216,26 +207,31 @@ fn Phone.play_interval(edit self, fps: Size) {
 
 fn Phone.start_step(edit self) {
   for edit sensor in @sensors { sensor.probe.record(@body.celsius(sensor.store)) }
-  if @state is :shut_down or @steps_done % @period_steps != 0 { return }
+  if @steps_until_decision > 0 {
+    @steps_until_decision -= 1
+    return
+  }
 
+  if @has_shut_down { return }
+  @steps_until_decision = @period_steps - 1
   seen = Observation {
     readings: @sensors.map(sensor => sensor.probe.reading()),
     need: @demand.heaviest(),
     wants_charge: @battery.has_room(),
   }
 
-  @state = :running(@regulator.decide(@handset, seen))
+  @decision = @regulator.decide(@handset, seen)
 }
 
 fn Phone.draw(edit self, start: Instant, end: Instant) {
   // The processors run at the very levels that were fitted to the allowance.
   claim before Renderer.draw(_, _, _, computing, graphics) {
-    old @state is :running(decision)
+    old @decision is some(decision)
       and computing == (old @handset).computing.levels[decision.levels[0]].speed
       and graphics == (old @handset).graphics.levels[decision.levels[1]].speed
   }
 
-  if @state is :running(decision) {
+  if @decision is some(decision) {
     computing = decision.speed(@handset, :computing)
     busy = @renderer.draw(start, end, computing, decision.speed(@handset, :graphics))
     @busy.computing += busy.computing
@@ -246,13 +242,13 @@ fn Phone.draw(edit self, start: Instant, end: Instant) {
 fn Phone.finish_step(edit self) {
   // The levels that give off heat, and the charger's speed, are those that fit the allowance.
   claim before Body.step(_, levels, _) {
-    old @state is :running(decision)
+    old @decision is some(decision)
       and levels == decision.levels
       and keeps_allowance(old @handset, levels, decision.milliwatts)
   }
 
   claim before Battery.charge(_, speed, _) {
-    old @state is :running(decision)
+    old @decision is some(decision)
       and speed == (old @handset).charging.levels[decision.levels[2]].speed
   }
 
@@ -260,23 +256,20 @@ fn Phone.finish_step(edit self) {
   claim @has_tracked_peak(old self)
   claim if (old self).has_tracked_shutdown() { @has_tracked_shutdown() }
 
-  @steps_done += 1
   @ticks_done = 0
-  match @state {
-    :starting => panic("the first step began with a decision")
-    :shut_down => @body.step_unpowered()
-    :running(decision) => {
-      charging = @battery.charge(decision.speed(@handset, :charging), step_micros)
-      busy = replace(edit @busy, Busy {})
-      shares = [
-        share_of_step(busy.computing),
-        share_of_step(busy.graphics),
-        share_of_step(F64(charging)),
-      ]
-      @sums.heat_watts += @body.step(decision.levels, shares)
-      @sums.allowance_watts += F64(decision.milliwatts) / 1000.0
-      @allowance_swings.add(F64(decision.milliwatts))
-    }
+  if @decision is some(decision) {
+    charging = @battery.charge(decision.speed(@handset, :charging), step_micros)
+    busy = replace(edit @busy, Busy {})
+    shares = [
+      share_of_step(busy.computing),
+      share_of_step(busy.graphics),
+      share_of_step(F64(charging)),
+    ]
+    @sums.heat_watts += @body.step(decision.levels, shares)
+    @sums.allowance_watts += F64(decision.milliwatts) / 1000.0
+    @allowance_swings.add(F64(decision.milliwatts))
+  } else {
+    @body.step_unpowered()
   }
 
   case_c = @body.case_celsius()
@@ -284,7 +277,10 @@ fn Phone.finish_step(edit self) {
   @case_swings.add(case_c)
 
   // This also ends a runaway of heat and leakage long before the numbers could overflow.
-  if not (@body.hottest_celsius() < @handset.shutdown_c) { @state = :shut_down }
+  if not (@body.hottest_celsius() < @handset.shutdown_c) {
+    @has_shut_down = true
+    @decision = none
+  }
 }
 
 fn share_of_step(micros: F64) -> F64 { micros / F64(step_micros) }
