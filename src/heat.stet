@@ -5,9 +5,9 @@
 // temperature's change, which dies away as the flows balance. Solving for the temperature itself
 // would repeat the same rounding at every step, and could carry it past where it should settle.
 
-import ./units
+import ./units { step_ms }
 
-const step_seconds = F64(units.step_ms) / 1000.0
+const step_seconds = F64(step_ms) / 1000.0
 
 // A smaller rise counts as none. It would sink on to subnormal numbers, which are very slow.
 const least_rise_c = 1e-100

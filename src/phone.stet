@@ -92,7 +92,7 @@ pub fn Phone.new(
     handset,
     body: Body(handset, enclosure, scenario.air_c),
     regulator: Regulator(governor, handset),
-    period_steps: governor.period_ms / units.step_ms,
+    period_steps: governor.period_ms / step_ms,
     sensors,
     renderer: Renderer(),
     demand: Demand(),
@@ -117,7 +117,7 @@ pub fn Phone.outcome(self, peak_case_c: F64) -> Outcome {
 
 pub fn Phone.play_second(edit self, arrivals: [Frame], is_last: Bool) -> Second {
   proved require workload.is_one_second(arrivals) and @ticks_done == 0
-  claim @ticks_done == 0 and @steps_since(old self) == units.steps_per_second
+  claim @ticks_done == 0 and @steps_since(old self) == steps_per_second
   claim @renderer.offered == old @renderer.offered + arrivals.size
   claim if is_last { @renderer.has_counted_all() }
 
@@ -164,8 +164,8 @@ pub fn Phone.play_second(edit self, arrivals: [Frame], is_last: Bool) -> Second 
     case_c: @body.case_celsius(),
     peak_case_c: @peak_case_c,
     hottest_c: @body.hottest_celsius(),
-    allowance_watts: sums.allowance_watts / F64(units.steps_per_second),
-    heat_watts: sums.heat_watts / F64(units.steps_per_second),
+    allowance_watts: sums.allowance_watts / F64(steps_per_second),
+    heat_watts: sums.heat_watts / F64(steps_per_second),
     speeds: @decision.map(decision => Role.all.map(role => decision.speed(@handset, role))),
     frames: @renderer.tally.since(counted_before),
   }
@@ -175,7 +175,7 @@ pub fn Phone.play_second(edit self, arrivals: [Frame], is_last: Bool) -> Second 
 proof fn frames_fill_a_second(fps: Int, steps: Int, ticks: Int) {
   require 0 <= ticks < step_micros * fps
   require steps * step_micros * fps + ticks == fps * ticks_per_frame
-  claim steps == units.steps_per_second and ticks == 0
+  claim steps == steps_per_second and ticks == 0
 }
 
 // Moves on by 1/fps seconds, to when the next frame is due. That may be partway through a step.

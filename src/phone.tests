@@ -27,7 +27,7 @@ test "in every second of a run, the heat that's reported is in the stores or wen
 ) {
   var setup = Setup(seed, :as_drawn)
   for edit phase in setup.scenario.phases {
-    if phase.fps > 0 { phase.fps = units.steps_per_second }
+    if phase.fps > 0 { phase.fps = steps_per_second }
   }
 
   Setup { handset, governor, scenario, enclosure } = setup
@@ -37,13 +37,13 @@ test "in every second of a run, the heat that's reported is in the stores or wen
   for i, arrivals in Playback(scenario.phases, scenario.seed).list() {
     // A run only shows whole seconds, so a twin goes a step at a time to see what the air takes.
     var twin = copy phone
-    for step in 0..units.steps_per_second {
+    for step in 0..steps_per_second {
       if arrivals.get(step) is some(frame) {
         twin.demand.observe(frame)
         twin.renderer.offer(frame)
       }
 
-      twin.play_interval(units.steps_per_second)
+      twin.play_interval(steps_per_second)
       lost += twin.weigh_rises(ledger.air_watts_per_c, scenario.air_c) * 0.01
     }
 

@@ -1,9 +1,8 @@
 // A thermometer whose readings arrive late, and in whole steps of its resolution.
-import ./units
+import ./units { step_ms }
 
 pub type Milliseconds = Int
-  where 0 <= it <= 3_600_000, "must be 0 to 3600000",
-    it % units.step_ms == 0, "must be a multiple of 10"
+  where 0 <= it <= 3_600_000, "must be 0 to 3600000", it % step_ms == 0, "must be a multiple of 10"
 
 pub type Resolution = F64 where 0.001 <= it <= 100.0, "must be 0.001 to 100"
 
@@ -18,7 +17,7 @@ pub type Probe {
 pub fn Probe.new(sensor: Sensor, start_celsius: F64) -> Probe {
   Probe {
     resolution_c: sensor.resolution_c,
-    on_the_way: Deque.of(List.filled(sensor.delay_ms / units.step_ms + 1, start_celsius)),
+    on_the_way: Deque.of(List.filled(sensor.delay_ms / step_ms + 1, start_celsius)),
   }
 }
 
