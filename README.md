@@ -1,27 +1,52 @@
 # warmphone
 
-Steps heat through an invented phone while governors divide a power allowance among computing,
-graphics and charging, going by delayed sensors. It reports late frames, case temperature and
-oscillation, in open air and inside a cover, and recommends a governor.
+warmphone helps kernel engineers choose a speed governor for a phone before there's a phone to try
+it on. A governor decides how much power the computing, graphics and charging parts may use, going
+by temperature sensors that lag behind. A bold one can run a game beautifully for five minutes, and
+then make it stutter or leave the phone too hot to hold. warmphone steps heat through a phone that
+you invent, under each of your governors, and recommends the one that misses the fewest frames
+without overheating the case.
 
-Build it with `stet build`, which writes tmp/main.
+## Comparing governors
+You describe what to try in a **study**, which is one JSON file with three things:
+- The **handset** is the phone. It has stores of heat with links between them, a limit for the
+  temperature of its case, and speed levels for each part.
+- The **governors** compete. Each sets an allowance of power, and divides it among the parts.
+- The **scenarios** are what the phone goes through, such as half an hour of a game while it
+  charges.
 
+[examples/ember.json](examples/ember.json) is a study with six governors and three scenarios. From
+the top of this project, build the program and compare them:
+
+    stet build
     tmp/main compare examples/ember.json
-    tmp/main compare examples/ember.json --scenario game
-    tmp/main timeline examples/ember.json --scenario game --cover
-    tmp/main trace examples/ember.json --governor burst --scenario game > tmp/burst.csv
-    tmp/main tune examples/ember.json --governor capped --vary max_watts=2.8:3.6:0.1
 
-`compare` prints a table for each run, and the verdict. `trace` prints one run as CSV, with a row
-for each second. `timeline` draws a scenario, as in these two of the example's governors:
+That runs every governor in every scenario, once in open air and once inside a cover, and prints a
+table for each of the six. The first is:
 
-    burst     on time  █████████████▃▁▁▁▁▁▄██▂▁▁▁▁▁▅█▇▁▁▁▁▁▁▆█▆▁▁▁▁▁▁▇█▅▁▁▁▁▁▂██▃▁▁
-              heat     ▇▇▇▇▇▇▇▇▇▇▇▇▇▄▃▃▃▃▃▄▇▇▃▃▃▃▃▃▅▇▇▃▃▃▃▃▃▆▇▆▃▃▃▃▃▃▇▇▅▃▃▃▃▃▃▇▇▄▃▃
-              case     ▂▂▃▃▄▄▅▅▆▆▇▇▇█▇▇▇▇▇▇▇▇█▇▇▇▇▇▇▇██▇▇▇▇▇▇▇██▇▇▇▇▇▇▇██▇▇▇▇▇▇▇█▇▇
+    game, open air
+      governor  on time    late  dropped  charged Wh  swings  ripple °C  peak case °C
+      flat-out  108,000       0        0        0.00       0        0.0          55.0  too hot
+      burst      62,309  28,637   17,054        0.00       7        2.5          42.8
+      stepwise  105,573   2,132      295        0.00       1        0.5          42.0
+      capped    102,262   5,159      579        0.00       0        0.0          38.1
+      eager     107,839     161        0        0.00       0        0.0          41.4
+      smooth    107,843     157        0        0.00       0        0.0          41.3
 
-    smooth    on time  ██████████████████████████▇█▇▇▇█▇▇▇█▇▇▇▆▇▆▇▇▇▇▆▆▆▆▇▇▇▆▆▆▆▆▇▇
-              heat     ▅▅▅▅▅▅▅▅▅▅▅▅▅▅▅▅▅▅▅▅▅▅▅▅▅▅▄▄▄▄▄▄▄▄▄▄▄▄▄▄▄▄▄▄▄▄▄▄▄▄▄▄▄▄▄▄▄▄▄▄
-              case     ▁▂▂▂▃▃▃▄▄▄▄▅▅▅▅▅▆▆▆▆▆▆▇▇▇▇▇▇▇▇▇▇▇▇▇▇▇▇▇▇▇▇▇▇▇▇▇▇▇▇▇▇▇▇▇▇▇▇▇▇
+After the other five tables come the totals and the verdict:
+
+    Overall, with a case limit of 44 °C
+      governor  missed frames  share  charged Wh
+      flat-out              0   0.0%       15.51  fails 6 of 6 runs; too hot in game-charging, cover
+      burst           329,951  58.0%        7.52  safe
+      stepwise         82,597  14.5%       13.74  safe
+      capped           26,300   4.6%        5.00  safe
+      eager            14,817   2.6%       12.71  fails 1 of 6 runs; too hot in summer-match, cover
+      smooth           22,802   4.0%       11.73  safe
+
+    Recommended: smooth
+
+`flat-out` and `eager` miss fewer frames than `smooth`, but each lets the case pass 44 °C.
 
 The exit code is 1 if `compare` or `tune` has nothing to recommend, 2 for a wrong command or study,
 and 3 if output was lost or a study couldn't be saved.
@@ -41,13 +66,31 @@ and 3 if output was lost or a study couldn't be saved.
 - A governor is **safe** if the case never passed its limit and the phone never shut down. The safe
   one with the fewest late and dropped frames is recommended.
 
+## Looking inside a run
+`trace` prints one run as CSV, with a row for each second. `timeline` draws every governor's way
+through one scenario. Both use open air unless you add `--cover`.
+
+    tmp/main trace examples/ember.json --governor burst --scenario game > tmp/burst.csv
+    tmp/main timeline examples/ember.json --scenario game --cover
+
+Here are two of the governors in that timeline. `burst` keeps speeding up and being throttled, while
+`smooth` eases off.
+
+    burst     on time  █████████████▃▁▁▁▁▁▄██▂▁▁▁▁▁▅█▇▁▁▁▁▁▁▆█▆▁▁▁▁▁▁▇█▅▁▁▁▁▁▂██▃▁▁
+              heat     ▇▇▇▇▇▇▇▇▇▇▇▇▇▄▃▃▃▃▃▄▇▇▃▃▃▃▃▃▅▇▇▃▃▃▃▃▃▆▇▆▃▃▃▃▃▃▇▇▅▃▃▃▃▃▃▇▇▄▃▃
+              case     ▂▂▃▃▄▄▅▅▆▆▇▇▇█▇▇▇▇▇▇▇▇█▇▇▇▇▇▇▇██▇▇▇▇▇▇▇██▇▇▇▇▇▇▇██▇▇▇▇▇▇▇█▇▇
+
+    smooth    on time  ██████████████████████████▇█▇▇▇█▇▇▇█▇▇▇▆▇▆▇▇▇▇▆▆▆▆▇▇▇▆▆▆▆▆▇▇
+              heat     ▅▅▅▅▅▅▅▅▅▅▅▅▅▅▅▅▅▅▅▅▅▅▅▅▅▅▄▄▄▄▄▄▄▄▄▄▄▄▄▄▄▄▄▄▄▄▄▄▄▄▄▄▄▄▄▄▄▄▄▄
+              case     ▁▂▂▂▃▃▃▄▄▄▄▅▅▅▅▅▆▆▆▆▆▆▇▇▇▇▇▇▇▇▇▇▇▇▇▇▇▇▇▇▇▇▇▇▇▇▇▇▇▇▇▇▇▇▇▇▇▇▇▇
+
 ## Comparing in chosen scenarios
 `--scenario NAME`, or `-s NAME`, has `compare` print, total and rank by just that scenario. Give it
 once for each, in any order.
 
     tmp/main compare examples/ember.json -s game
 
-prints the game's two tables, and then:
+That prints the game's two tables, and then:
 
     Overall (game), with a case limit of 44 °C
       governor  missed frames  share  charged Wh
@@ -64,6 +107,7 @@ prints the game's two tables, and then:
 The table's `safe` speaks only for the named scenarios. **To be recommended, a governor still has to
 be safe in all of the study's,** so they're all run, and naming a few saves no time. Every governor
 whose row says `safe`, but that fails in another scenario, gets a line that says why it's ruled out.
+One whose row already says that it fails gets none.
 
 ## Tuning a governor
 `tune` tries a governor as given, and then with every combination of some values, up to 10,000. Each
@@ -72,7 +116,7 @@ try runs in every scenario, in open air and in the cover. The tries share all th
     tmp/main tune examples/ember.json -g smooth --margin 0.2 --charge 12 --save tmp/tuned.json \
       --vary 'zones[0].target_c=43:43.8:0.4' --vary 'zones[0].watts_per_c=0.6,2.4'
 
-prints:
+That prints:
 
     Tuning smooth, with a case limit of 44 °C, a margin of 0.2 °C and a minimum charge of 12 Wh
       try    zones[0].target_c  zones[0].watts_per_c  missed frames  share  charged Wh  peak case °C
@@ -109,7 +153,7 @@ So of two tunings that read the same study, one saves, and you run the other aga
 - Any other FILE is replaced whatever it holds, even if it's a study that another `tune` is using.
 
 ## Writing a study
-A study is one JSON file with a `handset`, named `governors` and named `scenarios`. Start from a
+A study has the fields `handset`, `governors` and `scenarios`, the last two by name. Start from a
 copy of [examples/ember.json](examples/ember.json). End a scenario with a rest, or heat that's still
 on its way to the case isn't counted. Below, `=` gives a default.
 
@@ -128,10 +172,10 @@ Two stores are **joined** if they're the same store, or if a chain of links, eac
 between them. A link works both ways. The air and the cover join nothing. Every command refuses a
 study, and names the link, the part or the store, if:
 - a link runs from a store to itself, whatever its `watts_per_c`
-- two links run between the same two stores, in either direction, whatever their `watts_per_c`
 - a part's store is joined to no store of the case, even if the part gives off no heat
-- a store whose `background_watts` is above 0 is joined to no store of the case
 - a store of the case is joined to no part's store
+- a store whose `background_watts` is above 0 is joined to no store of the case
+- two links run between the same two stores, in either direction, whatever their `watts_per_c`
 - a panel lies on a store whose `air_watts_per_c` is 0 or left out
 
 A link of 0 W/°C is accepted. So is a ring of three or more stores, a lone store with no heat, part
@@ -160,12 +204,11 @@ A level that's just fast enough has no time to catch up on a backlog. So with no
 | `frames` | A list that repeats: megacycles of `computing` and of `graphics`, for `count` = 1 frames in a row. |
 | `seed` = 1 | Chooses the jitter. |
 
-## What's proved, and what's tested
+## What's proved
 The proofs cover every run that finishes, from its start to the end of its last phase. They take the
-temperatures as the solver gives them. That those are right is only tested, and so are reading the
-command line, breaking ties, the exit code and printing, apart from the full bar.
+temperatures as the solver gives them. They don't cover the command line or, apart from the full
+bar, what's printed. The next section says what they leave to the tests.
 
-Proved:
 - **The case limit.** Under the recommended governor, no store of the case goes above the limit, and
   the phone doesn't shut down. That holds at every step of every scenario, in open air and in the
   cover, whichever scenarios are named.
@@ -176,49 +219,53 @@ Proved:
 - **Chosen scenarios.** Naming scenarios chooses just those, and naming none chooses all. The names
   are refused exactly when the study lacks one. Choosing changes no run's results. Every governor
   that's safe in the chosen scenarios and fails in another is among those ruled out, and none that's
-  safe in all of them is. It's only tested that `compare` ranks by the names that you typed, and
-  that it prints a line for each of those governors, in order, and for no other.
+  safe in all of them is.
 - **Peaks and shutdowns.** A run's peak is the highest temperature that any store of the case had.
   The run counts as shut down exactly when a step left any of the phone's stores at `shutdown_c` or
-  above. That it then draws nothing and gives off no heat is only tested.
+  above.
 - **Time.** Heat moves for exactly 100 steps for each second of the scenario, at any frame rate.
 - **Frames.** A run's on time, late and dropped frames add up to exactly the frames in its scenario.
-  Which of the three a frame is counted as is only tested. One piece of that is proved: given some
-  time, a frame with none waiting behind it gets exactly the work that the processors' speeds allow,
-  unless the frame rate has changed. That a run gives it the right time and work is only tested.
+  Given some time, a frame with none waiting behind it gets exactly the work that the processors'
+  speeds allow, unless the frame rate has changed.
 - **Levels.** In each step, every part runs at the speed of one of its listed levels. Those levels'
   `watts` fit the allowance and `max_watts`, unless all are at their lowest. Leakage and background
   heat come on top. When an allowance is divided, no part is held below the level that it asked for
-  if its next level would fit. Working out the allowance, and what each part asks for, is only
-  tested.
-- **Wiring.** No command runs a phone that has a link from a store to itself, two links between the
-  same stores, a part or background heat that's joined to no store of the case, a store of the case
-  that's joined to no part, or a panel on a store with no air. The check of the links and the cover
-  refuses no other phone. It's only tested that the message names the right link or store, and that
-  heat really gets through just where stores are joined.
+  if its next level would fit.
+- **Wiring.** No command runs a phone that has any of the six slips under "Writing a study". The
+  check of the links and the cover refuses no other phone.
 - **The full bar.** A column's `on time` bar is `█` exactly when it has frames, and at most one in
-  a hundred was late or dropped. Which frames a column has is only tested.
+  a hundred was late or dropped.
 - **Tuning.** The winner passes, so in none of its runs is the case above the limit or inside the
   margin. If any try passes there's a winner, and none that passes missed fewer frames. Each try has
-  the results that `compare` would give its governor. It's only tested that this governor has the
-  values in its row, that the right combinations are tried, and that the margin and the minimum
-  charge are the ones that you typed.
+  the results that `compare` would give its governor.
 - **Saving.** Only `tune` writes a file, and only with a winner that passes. The file is the study
-  that it ran, with the winner last. Nothing else changes, except that a governor with the winner's
-  name is replaced. It's only tested that this name is `NAME-tuned`, that `compare` accepts the file
-  and gives the same results, and that a failed save leaves the old file. That a study which has
-  changed isn't saved over is only tested too, with a change before each of `tune`'s file
-  operations.
+  that it read, with the winner last. Nothing else changes, except that a governor with the winner's
+  name is replaced.
 
-Only tested:
-- **Whole runs,** against a plain model in src/model.tests, on made-up phones with four stores and
-  runs of a few seconds. It has to match every figure of every second. That covers which store each
-  part heats, leakage, the cover, sensor delays, a governor's period, the control laws, headroom,
-  charging, ripple, and that every governor gets the frames that the seed chooses.
-- **That heat is neither made nor lost,** in the bare network and through whole runs, and that it
-  follows the textbook curves. A steadily heated case doesn't pass the temperature it settles at.
-- **That a steady load never misses a frame** if the levels can carry it and it doesn't begin behind
-  a backlog, with loads that are within a cycle of that limit.
-- The order of sharing, the count of swings, jitter, and reading a study.
+## What's only tested
+- **Heat.** Tests check that the temperatures are right. Heat is neither made nor lost, in the bare
+  network and through whole runs, and it follows the textbook curves. A steadily heated case doesn't
+  pass the temperature that it settles at. Heat gets through just where stores are joined.
+- **Whole runs.** A plain model in src/model.tests has to match every figure of every second, on
+  made-up phones with four stores and runs of a few seconds. That covers which store each part
+  heats, leakage, the cover, sensor delays, a governor's period, charging and ripple. It also checks
+  that a phone that has shut down draws nothing and gives off no heat.
+- **Frames.** Tests check whether each frame is counted as on time, late or dropped, that a run
+  gives it the right time and work, and that every governor gets the frames and jitter that the seed
+  chooses. A steady load never misses a frame if the levels can carry it and it doesn't begin behind
+  a backlog, which is tried with loads that are within a cycle of that limit.
+- **Governors.** Tests check how the control laws work out the allowance, which level each part asks
+  for, the order of sharing, and the count of swings.
+- **Ranking.** Tests check how ties are broken, and that `compare` ranks by the names that you
+  typed.
+- **Tuning.** Tests check that the right combinations are tried, that each try's governor has the
+  values in its row, and that the margin and the minimum charge are the ones that you typed.
+- **Saving.** Tests check that the winner's name is `NAME-tuned`, that `compare` accepts the file
+  and gives the same results, and that a failed save leaves the old file. They also change the study
+  before each of `tune`'s file operations, to see that it isn't saved over.
+- **Input.** Tests check how the command line and a study are read, and that a refusal names the
+  right link or store. A study's ranges, names and wiring are checked each time that it's read.
+- **Output.** Tests check the exit codes and everything that's printed. That includes which frames a
+  timeline's column has, and that just the governors that are ruled out get a line, in order.
 
-Checked at run time: a study's ranges, names and wiring, when it's read.
+To prove the claims, run `stet prove`. To run the tests, run `stet test --scripts`.
